@@ -1,6 +1,6 @@
 // A grid's geometry in kilometres, and the length of a path inside each of its cells.
 
-import ./walk { Axis, Distance }
+import ./walk { Axis, Distance, Stretch }
 
 // Places are rounded to whole micrometres before a path is traced. That undoes the error in a
 // float such as 0.1, so a path that's written as passing through a corner really does.
@@ -40,19 +40,85 @@ export fn trace_path(grid: Grid, from: Point, to: Point) -> List<Crossing>? {
   require from.is_in_range() and to.is_in_range(),
     "a path's ends must be within 1,000,000 km of zero"
 
+  claim (result is not none) == (grid.covers(from) and grid.covers(to))
+  claim if result is some(path) {
+    path.size >= 1 and every crossing in path { grid.has(crossing.cell) }
+  }
+
+  claim if result is some(path) {
+    every i in 0..path.size {
+      every j in 0..i { path[j].cell != path[i].cell }
+    }
+  }
+
+  claim if result is some(path) {
+    every i in 1..path.size { path[i - 1].cell.touches(path[i].cell) }
+  }
+
+  claim if result is some(path) {
+    every crossing in path { crossing.length_km >= 0.0 }
+  }
+
+  claim if result is some(path) and from == to { path.size == 1 and path[0].length_km == 0.0 }
+
+  prove if from.x == to.x { micrometres(from.x) == micrometres(to.x) }
+  prove if from.y == to.y { micrometres(from.y) == micrometres(to.y) }
+
   // The grid is convex, so a path is on it if both of its ends are.
   x = try axis(from.x, to.x, grid.origin.x, grid.cell_km, grid.columns)
   y = try axis(from.y, to.y, grid.origin.y, grid.cell_km, grid.rows)
-  direction = to - from
-  length_km = direction.length()
-  full = F64(walk.full_progress(x, y))
+  full = walk.full_progress(x, y)
+  walk.walk(x, y).map(stretch => measure(stretch, full, from, to))
+}
 
-  walk.walk(x, y).map(stretch => Crossing {
+fn measure(stretch: Stretch, full: i128, from: Point, to: Point) -> Crossing {
+  require from.is_in_range(), to.is_in_range()
+  require 0 <= stretch.enter < stretch.leave <= full, full <= 1 << 106
+
+  claim result.cell.column == stretch.column and result.cell.row == stretch.row
+  claim result.length_km >= 0.0
+  claim if from == to { result.length_km == 0.0 }
+
+  direction = to - from
+  prove 0.0 <= direction.length() <= 1e7
+  prove if from == to { direction.length() == 0.0 }
+  Crossing {
     cell: Cell { column: stretch.column, row: stretch.row },
-    entry: from + direction * (F64(stretch.enter) / full),
-    exit: from + direction * (F64(stretch.leave) / full),
-    length_km: length_km * (F64(stretch.leave - stretch.enter) / full),
-  })
+    entry: from + direction * ratio(stretch.enter, full),
+    exit: from + direction * ratio(stretch.leave, full),
+    length_km: direction.length() * ratio(stretch.leave - stretch.enter, full),
+  }
+}
+
+fn ratio(part: i128, whole: i128) -> F64 {
+  require 0 <= part <= whole, 1 <= whole <= 1 << 106
+
+  claim result.is_finite() and result >= 0.0
+
+  to_float(part) / to_float(whole)
+}
+
+// This equals `F64(n)`, which proofs know nothing about for an i128. Both halves convert exactly.
+fn to_float(n: i128) -> F64 {
+  require 0 <= n <= 1 << 106
+
+  claim 0.0 <= result <= 1e33
+  claim if n >= 1 { result >= 0.5 }
+
+  F64(Int(n / (1 << 53))) * F64(1 << 53) + F64(Int(n % (1 << 53)))
+}
+
+pub spec fn Grid.has(self, cell: Cell) -> Bool {
+  0 <= cell.column < @columns and 0 <= cell.row < @rows
+}
+
+pub spec fn Grid.covers(self, place: Point) -> Bool {
+  0 <= micrometres(place.x) - micrometres(@origin.x) <= @columns * micrometres(@cell_km)
+    and 0 <= micrometres(place.y) - micrometres(@origin.y) <= @rows * micrometres(@cell_km)
+}
+
+spec fn Cell.touches(self, other: Cell) -> Bool {
+  (@column - other.column).abs() <= 1 and (@row - other.row).abs() <= 1
 }
 
 // Returns none if either end is off the grid along this axis.
@@ -66,6 +132,9 @@ fn axis(from_km: F64, to_km: F64, origin_km: F64, cell_km: CellSize, cells: Cell
 
 fn micrometres(km: F64) -> Int {
   require km.abs() <= max_km
+
+  claim (F64(result) - km * 1e9).abs() <= 1.0
+  claim result.abs() <= 1 << 52
 
   (km * micrometres_per_km).round().to_int() else panic("a coordinate in range fits in an Int")
 }
