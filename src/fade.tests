@@ -1,0 +1,74 @@
+import ./samples { link, map_file }
+
+fn read(subject: Link, rows: [Str], top_cells: Size = 3) -> Reading {
+  reading(subject, rain_map.parse(map_file(rows)), top_cells)
+}
+
+fn fade_of(subject: Link, rows: [Str], top_cells: Size = 3) -> Fade {
+  :measured(fade) = read(subject, rows, top_cells) else panic("the link was flagged")
+  fade
+}
+
+fn top_columns(rows: [Str], top_cells: Size) -> List<Int> {
+  fade_of(link((0.0, 0.5), (4.0, 0.5)), rows, top_cells).top_cells.map(each => each.cell.column)
+}
+
+test "each cell adds its specific attenuation times its length" {
+  fade = fade_of(Link { ..link((0.5, 0.5), (2.25, 0.5)), k: 0.5, alpha: 2.0 }, ["2 3 10"])
+  expect fade.attenuation_db == 0.5 * 4.0 * 0.5 + 0.5 * 9.0 * 1.0 + 0.5 * 100.0 * 0.25
+  expect fade.top_cells[0] == Contribution {
+    cell: Cell { column: 2, row: 0 },
+    rain_mm_per_hour: 10.0,
+    length_km: 0.25,
+    attenuation_db: 12.5,
+  }
+}
+
+type Tenths = Int where 0 <= it <= 30
+
+test "in even rain, a link fades by its whole length" (
+  from: (Tenths, Tenths),
+  to: (Tenths, Tenths),
+) {
+  plain = link((F64(from.0) / 10.0, F64(from.1) / 10.0), (F64(to.0) / 10.0, F64(to.1) / 10.0))
+  fade = fade_of(Link { ..plain, k: 0.1286, alpha: 1.0214 }, ["25 25 25", "25 25 25", "25 25 25"])
+  length_km = F64(to.0 - from.0).hypot(F64(to.1 - from.1)) / 10.0
+  expect fade.attenuation_db.is_near(0.1286 * 25.0.pow(1.0214) * length_km, 1e-12)
+}
+
+test "the top cells are the largest, with ties in path order and no dry ones" {
+  expect top_columns(["5 9 0 5"], 9) == [1, 0, 3]
+  expect top_columns(["5 9 0 5"], 2) == [1, 0]
+  expect top_columns(["5 9 0 5"], 0) == []
+  expect top_columns(["0 0 0 -0"], 9) == []
+}
+
+test "the total counts the cells that aren't listed" {
+  expect fade_of(link((0.0, 0.5), (4.0, 0.5)), ["5 9 0 5"], 1).attenuation_db == 19.0
+}
+
+test "cells that are only touched at a corner add nothing, and may be missing" {
+  fade = fade_of(link((0.0, 0.0), (2.0, 2.0)), ["1 NA", "900 2"])
+  expect fade.attenuation_db.is_near(3.0 * 2.0.sqrt(), 1e-12)
+}
+
+test "a link that crosses missing cells is flagged with them" {
+  expect read(link((2.5, 0.5), (0.5, 0.5)), ["NA 1 NA NA"])
+    == :missing_cells([Cell { column: 2, row: 0 }, Cell { column: 0, row: 0 }])
+}
+
+test "a link that leaves the grid is flagged" {
+  expect read(link((0.5, 0.5), (2.5, 0.5)), ["NA 1"]) == :off_grid
+  expect read(link((2.5, 0.5), (2.5, 0.5)), ["1 1"]) == :off_grid
+}
+
+test "a link whose ends coincide has no attenuation, whatever its cell holds" {
+  point = Link { ..link((0.5, 0.5), (0.5, 0.5)), alpha: 2.0 }
+  expect fade_of(point, [each("0", "50", "1e308", "NA")])
+    == Fade { attenuation_db: 0.0, top_cells: [] }
+}
+
+test "an attenuation that's too large for a float is flagged" {
+  expect read(link((0.0, 0.5), (2.0, 0.5)), ["1e308 1e308"]) == :overflow
+  expect read(Link { ..link((0.0, 0.5), (2.0, 0.5)), alpha: 999.0 }, ["0 50"]) == :overflow
+}
