@@ -1,1 +1,95 @@
 // Works out how much microwave links faded during a storm, from a folder of rain maps.
+
+import grants
+import system { FsError }
+import tasks
+
+import ./src/fade { Link, Reading }
+import ./src/grid { Grid }
+import ./src/rain_map { Expected, RainMap }
+
+// A map that was read. It's flagged as incomplete if `missing_cells` isn't 0.
+pub data MapSummary { file: Text, time: Moment, grid: Grid, missing_cells: Size }
+
+pub data Sample { time: Moment, reading: Reading }
+
+// One link's attenuation over time. It has a sample for each of the storm's maps, in their order.
+pub data Series { link: Link, samples: List<Sample> }
+
+// The maps are in time order, and the series are in the order that the links were given.
+pub data Storm { maps: List<MapSummary>, series: List<Series> }
+
+pub type Problem =
+  | unreadable_folder(reason: FsError)
+  | unreadable_map(file: Text, reason: FsError)
+  | bad_map(file: Text, line: Int, expected: Expected)
+  | canceled
+
+Problem is Shown {
+  fn text(self) -> Text {
+    match self {
+      :unreadable_folder(reason) => "can't list the folder of maps: {reason}"
+      :unreadable_map(file, reason) => "can't read {file}: {reason}"
+      :bad_map(file, line, expected) => "{file}, line {line}: expected {expected.description}"
+      :canceled => "the analysis was canceled"
+    }
+  }
+}
+
+// What's kept of a map once it has been traced: a reading for each link.
+data TracedMap { summary: MapSummary, readings: List<Reading> }
+
+// Traces each link through each `.rain` file in `folder`, and lists up to `top_cells` cells with
+// each attenuation. Nothing outside that folder is read. It fails if any map can't be read, since
+// a gap in the series could hide the worst of the storm.
+export fn analyze_storm(folder: Str, links: [Link], top_cells: Size) waits -> Storm fails Problem {
+  analyze_granted(grants.readable(system.any_path(folder)), links, top_cells)
+}
+
+// Each file is read once, and only one map is in memory at a time. A file's name says nothing about
+// its time, so it's the results that are sorted.
+fn analyze_granted(folder: grants.Readable, links: [Link], top_cells: Size) -> Storm fails Problem {
+  names = folder.list_names(".") catch e { fail Problem.unreadable_folder(e.reason) }
+
+  var traced = List<TracedMap>()
+  for file in names.filter(name => is_map_name(name)) {
+    if not tasks.yield_now() { fail Problem.canceled }
+    traced.push(trace_map(file, read_map(folder, file), links, top_cells))
+  }
+
+  in_time_order(traced, links)
+}
+
+// Hidden files are passed over, such as the `._x.rain` that a Mac leaves beside `x.rain`.
+fn is_map_name(name: Str) -> Bool {
+  name.lower_ascii().ends_with(".rain") and not name.starts_with(".")
+}
+
+fn read_map(folder: grants.Readable, file: Str) -> RainMap fails Problem {
+  contents = folder.read(file) catch e { fail Problem.unreadable_map(file, e.reason) }
+  rain_map.parse(contents) catch e { fail Problem.bad_map(file, e.line, e.expected) }
+}
+
+fn trace_map(file: Str, map: RainMap, links: [Link], top_cells: Size) -> TracedMap {
+  TracedMap {
+    summary: MapSummary {
+      file,
+      time: map.time,
+      grid: map.grid,
+      missing_cells: map.missing_cells(),
+    },
+    readings: links.map(link => fade.reading(link, map, top_cells)),
+  }
+}
+
+// The sort is stable, so maps with the same time stay in the order of their names.
+fn in_time_order(take traced: List<TracedMap>, links: [Link]) -> Storm {
+  traced.sort_by(map => map.summary.time)
+  Storm {
+    maps: traced.map(map => map.summary),
+    series: List.filled_by(links.size, i => Series {
+      link: links[i],
+      samples: traced.map(map => Sample { time: map.summary.time, reading: map.readings[i] }),
+    }),
+  }
+}

@@ -1,0 +1,89 @@
+import system { FakeDisk }
+
+import ./src/samples { link, map_file }
+
+with Fs, Disk, FileInfo, FileControl = FakeDisk.new()
+
+fn save_map(file: Str, time: Str, rows: [Str], origin: Str = "0 0") {
+  Fs.write_file("maps/{file}", map_file(rows, "2027-01-07T{time}", origin))
+}
+
+// A link that's 2 km long, in the first two cells of the first row.
+fn short_link() -> Link { link((0.0, 0.5), (2.0, 0.5)) }
+
+fn outline(series: Series) -> List<Text> {
+  series.samples.map(sample => match sample.reading {
+    :measured(fade) => "{fade.attenuation_db} dB"
+    :off_grid => "off grid"
+    :missing_cells(cells) => "{cells.size} missing"
+    :overflow => "overflow"
+  })
+}
+
+test "maps are in the order of their times, and then of their names" {
+  save_map("a.rain", "12:10:00Z", ["4 0"])
+  save_map("c.rain", "12:05:00Z", ["3 0"])
+  save_map("b.rain", "12:05:00Z", ["2 0"])
+  save_map("d.rain", "13:00:00+01:00", ["1 0"])
+
+  storm = analyze_storm("maps", [short_link()], 3)
+  expect storm.maps.map(map => map.file) == ["d.rain", "b.rain", "c.rain", "a.rain"]
+  expect outline(storm.series[0]) == ["1 dB", "2 dB", "3 dB", "4 dB"]
+  expect storm.series[0].samples.map(sample => sample.time) == storm.maps.map(map => map.time)
+}
+
+test "each link is traced on each map's own grid, and flagged only where it's affected" {
+  save_map("1.rain", "12:00:00Z", ["1 2", "10 NA"])
+  save_map("2.rain", "12:05:00Z", ["100 3 4"], origin: "-1 0")
+  links = [short_link(), link((0.0, 1.5), (2.0, 1.5))]
+
+  storm = analyze_storm("maps", links, 3)
+  expect storm.maps.map(map => map.missing_cells) == [1, 0]
+  expect storm.series.map(series => series.link) == links
+  expect storm.series.map(outline) == [["3 dB", "7 dB"], ["1 missing", "off grid"]]
+}
+
+test "only maps that are directly in the folder are read" {
+  save_map("A.RAIN", "12:00:00Z", ["1 2"])
+  for other in ["notes.txt", "._a.rain", "a.rain.part", "older/b.rain"] {
+    Fs.write_file("maps/{other}", "not a map")
+  }
+
+  expect analyze_storm("maps", [], 3).maps.map(map => map.file) == ["A.RAIN"]
+}
+
+test "a folder with no maps gives each link an empty series" {
+  Fs.write_file("maps/notes.txt", "dry all day")
+  expect analyze_storm("maps", [short_link()], 3)
+    == Storm { maps: [], series: [Series { link: short_link(), samples: [] }] }
+}
+
+test "a bad map fails the call, and is named" {
+  save_map("good.rain", "12:00:00Z", ["1 2"])
+  save_map("negative.rain", "12:05:00Z", ["1 2", "3 -1"])
+
+  problem = Problem.bad_map("negative.rain", 7, :rain_rate)
+  expect analyze_storm("maps", [short_link()], 3) fails problem
+  expect "{problem}" == "negative.rain, line 7: expected a rain rate of 0 or more, or NA"
+}
+
+test "a folder or a map that can't be read fails the call" {
+  expect analyze_storm("maps", [], 3) fails :unreadable_folder(:missing)
+  Fs.write_file("maps/folder.rain/inside", "")
+  expect analyze_storm("maps", [], 3) fails :unreadable_map("folder.rain", :is_folder)
+}
+
+test "whatever the disk does, the series is whole or the call fails" {
+  for minute in 1..=3 {
+    save_map("{4 - minute}.rain", "12:0{minute}:00Z", ["{minute} 0"])
+  }
+
+  simulate(() => {
+    storm = analyze_storm("maps", [short_link()], 3) catch problem {
+      expect problem is :unreadable_folder(_) | :unreadable_map(_, _)
+      return
+    }
+
+    expect outline(storm.series[0]) == ["1 dB", "2 dB", "3 dB"]
+  })
+}
