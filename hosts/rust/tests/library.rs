@@ -1,0 +1,173 @@
+//! Calls the library on a real disk, for what the fake one can't show.
+
+use std::future::Future;
+use std::os::unix::fs::symlink;
+use std::path::{Path, PathBuf};
+use std::sync::Arc;
+use std::task::{Context, Wake};
+use std::{fs, process, thread};
+use stet_rainfade::stet::{block_on, Error, ErrorKind};
+use stet_rainfade::*;
+
+/// Returns an empty folder, whose parent also belongs to this test.
+fn new_folder(test: &str) -> PathBuf {
+    let parent = Path::new(env!("CARGO_TARGET_TMPDIR")).join(test);
+    if parent.exists() {
+        fs::remove_dir_all(&parent).unwrap();
+    }
+    fs::create_dir_all(parent.join("maps")).unwrap();
+    parent.join("maps")
+}
+
+/// Writes a square map of even rain, with cells of 1 km.
+fn write_map(file: PathBuf, minute: usize, side: usize, rate: f64) {
+    let header = format!(
+        "rain-map 1\norigin_km 0 0\ncell_km 1\ndimensions {side} {side}\n\
+         time 2027-01-07T{:02}:{:02}:00Z\n",
+        minute / 60,
+        minute % 60
+    );
+    fs::write(file, header + &(format!("{rate} ").repeat(side) + "\n").repeat(side)).unwrap();
+}
+
+fn link(from: (f64, f64), to: (f64, f64)) -> Link {
+    let (from, to) = (Point { x: from.0, y: from.1 }, Point { x: to.0, y: to.1 });
+    Link { name: "test".into(), from, to, frequency_ghz: 23.0, k: 1.0, alpha: 1.0 }
+}
+
+fn unit_link() -> Link {
+    link((0.0, 0.5), (1.0, 0.5))
+}
+
+fn analyze(folder: &Path, links: &[Link]) -> Result<Storm, Error<Problem>> {
+    block_on(analyze_storm(folder.to_str().unwrap(), links, 3))
+}
+
+fn decibels(series: &Series) -> Vec<f64> {
+    let total = |sample: &Sample| match &sample.reading {
+        Reading::Measured(fade) => fade.attenuation_db,
+        flag => panic!("flagged as {flag:?}"),
+    };
+    series.samples.iter().map(total).collect()
+}
+
+fn unreadable(folder: &Path) -> (String, SystemFsError) {
+    match analyze(folder, &[unit_link()]) {
+        Err(Error::Failed(Problem::UnreadableMap { file, reason })) => (file, reason),
+        other => panic!("expected an unreadable map, and got {other:?}"),
+    }
+}
+
+#[test]
+fn a_symbolic_link_cannot_lead_out_of_the_folder() {
+    let folder = new_folder("escape");
+    let outside = folder.with_file_name("private.rain");
+    write_map(outside.clone(), 0, 1, 7.0);
+    symlink("..", folder.join("up")).unwrap();
+
+    for target in [&outside, Path::new("../private.rain"), Path::new("up/private.rain")] {
+        symlink(target, folder.join("a.rain")).unwrap();
+        assert_eq!(unreadable(&folder), ("a.rain".into(), SystemFsError::Denied));
+        fs::remove_file(folder.join("a.rain")).unwrap();
+    }
+}
+
+#[test]
+fn symbolic_links_to_the_folder_and_within_it_are_followed() {
+    let folder = new_folder("within");
+    write_map(folder.join("original.txt"), 0, 1, 7.0);
+    symlink("original.txt", folder.join("a.rain")).unwrap();
+    symlink(&folder, folder.with_file_name("latest")).unwrap();
+
+    let storm = analyze(&folder.with_file_name("latest"), &[unit_link()]).unwrap();
+    assert_eq!(decibels(&storm.series[0]), [7.0]);
+}
+
+#[test]
+fn a_pipe_is_refused_and_not_waited_for() {
+    let folder = new_folder("pipe");
+    assert!(process::Command::new("mkfifo").arg(folder.join("a.rain")).status().unwrap().success());
+    assert_eq!(unreadable(&folder), ("a.rain".into(), SystemFsError::NotFile));
+}
+
+#[test]
+fn an_impossible_link_is_rejected() {
+    let folder = new_folder("rejected");
+    for bad in [
+        link((f64::NAN, 0.0), (1.0, 1.0)),
+        link((0.0, 0.0), (1.0, 2.0 * MAX_KM)),
+        Link { frequency_ghz: 0.0, ..unit_link() },
+        Link { k: -1.0, ..unit_link() },
+        Link { alpha: f64::INFINITY, ..unit_link() },
+    ] {
+        match analyze(&folder, &[unit_link(), bad]) {
+            Err(Error::Call(error)) => assert_eq!(error.kind, ErrorKind::InvalidArgument),
+            other => panic!("expected a rejection, and got {other:?}"),
+        }
+    }
+}
+
+#[test]
+fn calls_at_the_same_time_each_read_their_own_folder() {
+    thread::scope(|scope| {
+        for rate in 1..=4 {
+            scope.spawn(move || {
+                let folder = new_folder(&format!("thread{rate}"));
+                for minute in 0..20 {
+                    write_map(folder.join(format!("{minute}.rain")), minute, 100, rate.into());
+                }
+                let storm = analyze(&folder, &[unit_link()]).unwrap();
+                assert_eq!(decibels(&storm.series[0]), [f64::from(rate); 20]);
+            });
+        }
+    });
+}
+
+#[test]
+fn a_call_yields_between_maps_and_can_be_dropped_there() {
+    struct Idle;
+    impl Wake for Idle {
+        fn wake(self: Arc<Self>) {}
+    }
+
+    let folder = new_folder("dropped");
+    for minute in 0..5 {
+        write_map(folder.join(format!("{minute}.rain")), minute, 1000, 2.5);
+    }
+    let links = [unit_link()];
+    let mut call = Box::pin(analyze_storm(folder.to_str().unwrap(), &links, 3));
+    assert!(call.as_mut().poll(&mut Context::from_waker(&Arc::new(Idle).into())).is_pending());
+    drop(call);
+
+    assert_eq!(decibels(&analyze(&folder, &links).unwrap().series[0]), [2.5; 5]);
+}
+
+#[test]
+fn a_million_cells_add_up_to_the_length_of_their_path() {
+    let grid =
+        Grid { origin: Point { x: 0.0, y: 0.0 }, cell_km: 0.001, columns: 600_000, rows: 600_000 };
+    let path = trace_path(&grid, &grid.origin, &Point { x: 600.0, y: 599.999 }).unwrap().unwrap();
+    let total: f64 = path.iter().map(|crossing| crossing.length_km).sum();
+
+    // The two spans have no common factor, so the path meets no corner on the way.
+    assert_eq!(path.len(), 600_000 + 599_999 - 1);
+    assert!((total - f64::hypot(600.0, 599.999)).abs() <= LENGTH_TOLERANCE_KM);
+}
+
+#[test]
+fn an_hour_of_national_maps_is_traced_for_thousands_of_links() {
+    let folder = new_folder("national");
+    for step in 0..12 {
+        write_map(folder.join(format!("{step}.rain")), 5 * step, 900, step as f64);
+    }
+    let starts = (0..4000).map(|i| (f64::from(i % 80) * 11.1, f64::from(i / 80) * 17.3));
+    let links: Vec<Link> = starts.map(|(x, y)| link((x, y), (x + 9.0, y + 12.0))).collect();
+
+    let storm = analyze(&folder, &links).unwrap();
+    assert_eq!((storm.maps.len(), storm.series.len()), (12, 4000));
+    for series in &storm.series {
+        for (step, total) in decibels(series).into_iter().enumerate() {
+            assert!((total - 15.0 * step as f64).abs() < 1e-9);
+        }
+    }
+}
