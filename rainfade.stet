@@ -19,6 +19,18 @@ pub data Series { link: Link, samples: List<Sample> }
 // The maps are in time order, and the series are in the order that the links were given.
 pub data Storm { maps: List<MapSummary>, series: List<Series> }
 
+spec fn Storm.is_in_time_order(self) -> Bool {
+  every i in 1..@maps.size { @maps[i - 1].time <= @maps[i].time }
+}
+
+spec fn Storm.has_every_sample(self, links: [Link]) -> Bool {
+  @series.size == links.size and every i, series in @series {
+    identical(series.link, links[i])
+      and series.samples.size == @maps.size
+      and every j, sample in series.samples { sample.time == @maps[j].time }
+  }
+}
+
 pub type Problem =
   | unreadable_folder(reason: FsError)
   | unreadable_map(file: Text, reason: FsError)
@@ -43,6 +55,11 @@ data TracedMap { summary: MapSummary, readings: List<Reading> }
 // each attenuation. Nothing outside that folder is read. It fails if any map can't be read, since
 // a gap in the series could hide the worst of the storm.
 export fn analyze_storm(folder: Str, links: [Link], top_cells: Size) waits -> Storm fails Problem {
+  // Files are only listed and read, and only through a grant.
+  claim never uses files except [grants.Readable.list_names, grants.Readable.read]
+
+  claim if succeeds { result.is_in_time_order() and result.has_every_sample(links) }
+
   analyze_granted(grants.readable(system.any_path(folder)), links, top_cells)
 }
 

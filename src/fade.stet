@@ -3,7 +3,7 @@
 import ./grid { Cell, Crossing, Point }
 import ./rain_map { RainMap, RainRate }
 
-pub type Positive = F64 where 0.0 < it <= F64.max_value()
+pub type Positive = F64 where 0.0 < it <= F64.max_value(), "must be finite and more than 0"
 
 // A microwave link. In rain of R mm/h, it loses `k * R^alpha` decibels a kilometre. The
 // coefficients already account for the frequency, which only describes the link.
@@ -34,10 +34,25 @@ pub type Reading =
   | overflow
 
 pub fn reading(link: Link, map: RainMap, top_cells: Size) -> Reading {
+  spec is_on_grid = map.grid.covers(link.from) and map.grid.covers(link.to)
+
+  // A link is flagged exactly when it leaves the grid, or has some length in a missing cell.
+  claim (result is :off_grid) == not is_on_grid
+  claim if grid.trace_path(map.grid, link.from, link.to) is some(path) {
+    (result is :missing_cells(_)) == any crossing in path { lacks_rain(crossing, map) }
+  }
+
+  claim if result is :measured(fade) { fade.attenuation_db.is_finite() }
+  claim if is_on_grid and link.from == link.to {
+    result is :measured(fade) and fade.attenuation_db == 0.0
+  }
+
   crossings = grid.trace_path(map.grid, link.from, link.to) else return :off_grid
 
   var contributions = List<Contribution>(), missing = List<Cell>()
-  for crossing in crossings {
+  for i, crossing in crossings {
+    invariant (missing.size > 0) == any done in crossings[..i] { lacks_rain(done, map) }
+
     // With no length there's no attenuation, even if the rain is unknown.
     if crossing.length_km == 0.0 { continue }
     if map.rate(crossing.cell) is some(rate) {
@@ -51,6 +66,10 @@ pub fn reading(link: Link, map: RainMap, top_cells: Size) -> Reading {
   attenuation_db = contributions.sum(each => each.attenuation_db)
   if not attenuation_db.is_finite() { return :overflow }
   :measured(Fade { attenuation_db, top_cells: largest(contributions, top_cells) })
+}
+
+spec fn lacks_rain(crossing: Crossing, map: RainMap) -> Bool {
+  map.grid.has(crossing.cell) and crossing.length_km > 0.0 and map.rate(crossing.cell) is none
 }
 
 fn contribution(link: Link, crossing: Crossing, rate: RainRate) -> Contribution {
