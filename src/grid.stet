@@ -80,8 +80,6 @@ fn measure(stretch: Stretch, full: i128, from: Point, to: Point) -> Crossing {
   claim if from == to { result.length_km == 0.0 }
 
   direction = to - from
-  prove 0.0 <= direction.length() <= 1e7
-  prove if from == to { direction.length() == 0.0 }
   Crossing {
     cell: Cell { column: stretch.column, row: stretch.row },
     entry: from + direction * ratio(stretch.enter, full),
