@@ -13,3 +13,14 @@
 5. A link that leaves the grid, or crosses a missing cell, is flagged and never given a number.
 6. Every map in the folder is reported once, in time order, or else the call fails.
 7. No file is read outside the folder that the caller granted.
+
+## Other rules
+- The grid's border counts as on the grid. A link that's partly off it gets no partial figure, and is flagged as off the grid even if it also crosses a missing cell or has no length.
+- A path that runs along a grid line belongs to the cells on the side of higher x or y, or on the far border to the last column or row. So does a link with no length that sits on a line.
+- A cell that only touches an end of the path isn't listed.
+- A missing cell doesn't flag a link that has no length in it, such as one whose ends coincide.
+- A map's origin and cell size are rounded to a micrometre too, so a cell can't be smaller than that.
+- The top cells are listed for each sample, largest first. Ties are in the order of the path, and cells that added nothing are left out.
+- The maps are the files directly in the folder whose names end in `.rain`, in either case, and don't start with a dot. A folder with none gives empty series.
+- Time order comes from the headers, and not from the names. Maps with the same time are all kept, in the order of their names. Files are opened in the order of their names, so of several bad maps, the first by name is the one reported.
+- A map may have CR LF line endings, extra spaces or tabs, and blank lines at its end.
