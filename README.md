@@ -73,11 +73,12 @@ A map is a text file whose name ends in `.rain`.
 
 ## What's proved, and what's tested
 **Proved,** for every call that returns:
-- A path is traced exactly when both of its ends are on the grid, and a link is flagged as off the grid exactly when they aren't.
+- A path is traced exactly when both of its ends are on the grid once they're rounded, and a link is flagged as off the grid exactly when they aren't.
 - A traced path has at least one cell. Each of its cells is on the grid, appears once, and shares an edge or a corner with the one before it. No length is negative.
-- In whole micrometres, the cells' shares cover the path in order with no gap or overlap, and each share is more than nothing and lies inside its cell. So a cell that's only touched at a corner isn't listed. Turning those shares into kilometres is only tested.
+- In whole micrometres, the cells' shares cover the path in order with no gap or overlap, and each share is more than nothing and lies inside its cell. So a cell that's only touched at a corner isn't listed. Converting the path to micrometres, and its shares back to kilometres, is only tested.
 - A link on the grid whose ends coincide crosses one cell, with zero length and zero attenuation.
-- A link on the grid is flagged for missing cells exactly when it has some length in one. An attenuation that's reported is finite.
+- A link on the grid is flagged for missing cells exactly when it has some length in one. Looking a cell up in the map is only tested.
+- An attenuation that's reported is finite.
 - The maps come back in time order, and each link has one sample for each of them, with that map's time.
 
 **Checked by the compiler:** the library only lists and reads files, and only through a grant.
