@@ -31,6 +31,17 @@ spec fn Storm.has_every_sample(self, links: [Link]) -> Bool {
   }
 }
 
+// Whether the storm has each map that was listed in the folder exactly once, and no others.
+spec fn Storm.has_every_listed_map(self) -> Bool {
+  any grants.Readable.list_names(_, place) returned names {
+    place == "." and is_permutation(@maps.map(map => map.file), names.filter(names_a_map))
+  }
+}
+
+spec fn names_a_map(name: Str) -> Bool {
+  name.lower_ascii().ends_with(".rain") and not name.starts_with(".")
+}
+
 pub type Problem =
   | unreadable_folder(reason: FsError)
   | unreadable_map(file: Text, reason: FsError)
@@ -60,16 +71,26 @@ export fn analyze_storm(folder: Str, links: [Link], top_cells: Size) waits -> St
 
   claim if succeeds { result.is_in_time_order() and result.has_every_sample(links) }
 
+  // The folder is listed once, and every map in that list is reported.
+  claim grants.Readable.list_names.calls.size == 1
+  claim if succeeds { result.has_every_listed_map() }
+
   analyze_granted(grants.readable(system.any_path(folder)), links, top_cells)
 }
 
 // Each file is read once, and only one map is in memory at a time. A file's name says nothing about
 // its time, so it's the results that are sorted.
 fn analyze_granted(folder: grants.Readable, links: [Link], top_cells: Size) -> Storm fails Problem {
+  claim if succeeds { result.has_every_listed_map() }
+
   names = folder.list_names(".") catch e { fail Problem.unreadable_folder(e.reason) }
+  files = names.filter(name => is_map_name(name))
+  prove files == names.filter(names_a_map)
 
   var traced = List<TracedMap>()
-  for file in names.filter(name => is_map_name(name)) {
+  for i, file in files {
+    invariant traced.map(map => map.summary.file) == files[..i]
+
     if not tasks.yield_now() { fail Problem.canceled }
     traced.push(trace_map(file, read_map(folder, file), links, top_cells))
   }
@@ -101,7 +122,10 @@ fn trace_map(file: Str, map: RainMap, links: [Link], top_cells: Size) -> TracedM
 
 // The sort is stable, so maps with the same time stay in the order of their names.
 fn in_time_order(take traced: List<TracedMap>, links: [Link]) -> Storm {
+  claim is_permutation(result.maps.map(map => map.file), (old traced).map(map => map.summary.file))
+
   traced.sort_by(map => map.summary.time)
+  proof permutation_map(traced, old traced, map => map.summary.file)
   Storm {
     maps: traced.map(map => map.summary),
     series: List.filled_by(links.size, i => Series {

@@ -32,6 +32,18 @@ test "maps are in the order of their times, and then of their names" {
   expect storm.series[0].samples.map(sample => sample.time) == storm.maps.map(map => map.time)
 }
 
+test "every map of a whole day is reported once" {
+  // The names sort in another order than the times, as 10 comes before 2.
+  for step in 0..288 {
+    time = "{(step / 12).zero_pad(2)}:{(step % 12 * 5).zero_pad(2)}:00Z"
+    save_map("{step}.rain", time, ["{step} 0"])
+  }
+
+  storm = analyze_storm("maps", [short_link()], 3)
+  expect storm.maps.map(map => map.file) == List.filled_by(288, step => "{step}.rain")
+  expect outline(storm.series[0]) == List.filled_by(288, step => "{step} dB")
+}
+
 test "each link is traced on each map's own grid, and flagged only where it's affected" {
   save_map("1.rain", "12:00:00Z", ["1 2", "10 NA"])
   save_map("2.rain", "12:05:00Z", ["100 3 4"], origin: "-1 0")

@@ -1,6 +1,8 @@
 //! Calls the library on a real disk, for what the fake one can't show.
 
+use std::ffi::OsStr;
 use std::future::Future;
+use std::os::unix::ffi::OsStrExt;
 use std::os::unix::fs::symlink;
 use std::path::{Path, PathBuf};
 use std::sync::Arc;
@@ -88,6 +90,14 @@ fn a_pipe_is_refused_and_not_waited_for() {
     let folder = new_folder("pipe");
     assert!(process::Command::new("mkfifo").arg(folder.join("a.rain")).status().unwrap().success());
     assert_eq!(unreadable(&folder), ("a.rain".into(), SystemFsError::NotFile));
+}
+
+#[test]
+fn a_map_whose_name_is_not_utf8_is_not_passed_over() {
+    let folder = new_folder("latin1");
+    write_map(folder.join("a.rain"), 0, 1, 7.0);
+    write_map(folder.join(OsStr::from_bytes(b"z\xfcrich.rain")), 5, 1, 9.0);
+    assert_eq!(decibels(&analyze(&folder, &[unit_link()]).unwrap().series[0]), [7.0, 9.0]);
 }
 
 #[test]
