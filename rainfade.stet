@@ -42,6 +42,31 @@ spec fn names_a_map(name: Str) -> Bool {
   name.lower_ascii().ends_with(".rain") and not name.starts_with(".")
 }
 
+// Whether each map's summary, and each link's sample for it, come from what its own file held.
+spec fn Storm.is_true_to_files(self, top_cells: Size) -> Bool {
+  every j, summary in @maps {
+    any rain_map.parse(contents) returned map {
+      was_read(summary.file, contents) and summary.describes(map) and every series in @series {
+        j < series.samples.size
+          and is_reading_of(series.samples[j].reading, series.link, map, top_cells)
+      }
+    }
+  }
+}
+
+spec fn was_read(file: Str, contents: [u8]) -> Bool {
+  any grants.Readable.read(_, name) returned bytes { name == file and bytes == contents }
+}
+
+spec fn MapSummary.describes(self, map: RainMap) -> Bool {
+  @time == map.time and identical(@grid, map.grid) and @missing_cells == map.missing_cells()
+}
+
+spec fn is_reading_of(reading: Reading, link: Link, map: RainMap, top_cells: Size) -> Bool {
+  fade.reading(link, map, top_cells) returns _
+    and identical(reading, fade.reading(link, map, top_cells))
+}
+
 pub type Problem =
   | unreadable_folder(reason: FsError)
   | unreadable_map(file: Text, reason: FsError)
@@ -62,6 +87,18 @@ Problem is Shown {
 // What's kept of a map once it has been traced: a reading for each link.
 data TracedMap { summary: MapSummary, readings: List<Reading> }
 
+spec fn TracedMap.is_true_to_file(self, links: [Link], top_cells: Size) -> Bool {
+  any rain_map.parse(contents) returned map {
+    was_read(@summary.file, contents) and @is_traced_on(map, links, top_cells)
+  }
+}
+
+spec fn TracedMap.is_traced_on(self, map: RainMap, links: [Link], top_cells: Size) -> Bool {
+  @summary.describes(map)
+    and @readings.size == links.size
+    and every i, link in links { is_reading_of(@readings[i], link, map, top_cells) }
+}
+
 // Traces each link through each `.rain` file in `folder`, and lists up to `top_cells` cells with
 // each attenuation. Nothing outside that folder is read. It fails if any map can't be read, since
 // a gap in the series could hide the worst of the storm.
@@ -74,6 +111,7 @@ export fn analyze_storm(folder: Str, links: [Link], top_cells: Size) waits -> St
   // The folder is listed once, and every map in that list is reported.
   claim grants.Readable.list_names.calls.size == 1
   claim if succeeds { result.has_every_listed_map() }
+  claim if succeeds { result.is_true_to_files(top_cells) }
 
   analyze_granted(grants.readable(system.any_path(folder)), links, top_cells)
 }
@@ -82,6 +120,7 @@ export fn analyze_storm(folder: Str, links: [Link], top_cells: Size) waits -> St
 // its time, so it's the results that are sorted.
 fn analyze_granted(folder: grants.Readable, links: [Link], top_cells: Size) -> Storm fails Problem {
   claim if succeeds { result.has_every_listed_map() }
+  claim if succeeds { result.is_true_to_files(top_cells) }
 
   names = folder.list_names(".") catch e { fail Problem.unreadable_folder(e.reason) }
   files = names.filter(name => is_map_name(name))
@@ -90,6 +129,7 @@ fn analyze_granted(folder: grants.Readable, links: [Link], top_cells: Size) -> S
   var traced = List<TracedMap>()
   for i, file in files {
     invariant traced.map(map => map.summary.file) == files[..i]
+    invariant every map in traced { map.is_true_to_file(links, top_cells) }
 
     if not tasks.yield_now() { fail Problem.canceled }
     traced.push(trace_map(file, read_map(folder, file), links, top_cells))
@@ -104,11 +144,19 @@ fn is_map_name(name: Str) -> Bool {
 }
 
 fn read_map(folder: grants.Readable, file: Str) -> RainMap fails Problem {
+  claim if succeeds {
+    any rain_map.parse(contents) returned map {
+      was_read(file, contents) and identical(map, result)
+    }
+  }
+
   contents = folder.read(file) catch e { fail Problem.unreadable_map(file, e.reason) }
   rain_map.parse(contents) catch e { fail Problem.bad_map(file, e.line, e.expected) }
 }
 
 fn trace_map(file: Str, map: RainMap, links: [Link], top_cells: Size) -> TracedMap {
+  claim result.summary.file == file and result.is_traced_on(map, links, top_cells)
+
   TracedMap {
     summary: MapSummary {
       file,
@@ -123,6 +171,17 @@ fn trace_map(file: Str, map: RainMap, links: [Link], top_cells: Size) -> TracedM
 // The sort is stable, so maps with the same time stay in the order of their names.
 fn in_time_order(take traced: List<TracedMap>, links: [Link]) -> Storm {
   claim is_permutation(result.maps.map(map => map.file), (old traced).map(map => map.summary.file))
+  claim result.series.size == links.size
+  claim every j, summary in result.maps {
+    any map in old traced {
+      identical(map.summary, summary) and every i, series in result.series {
+        identical(series.link, links[i])
+          and j < series.samples.size
+          and i < map.readings.size
+          and identical(series.samples[j].reading, map.readings[i])
+      }
+    }
+  }
 
   traced.sort_by(map => map.summary.time)
   proof permutation_map(traced, old traced, map => map.summary.file)

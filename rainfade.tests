@@ -55,6 +55,21 @@ test "each link is traced on each map's own grid, and flagged only where it's af
   expect storm.series.map(outline) == [["3 dB", "7 dB"], ["1 missing", "off grid"]]
 }
 
+type Minute = Int where 0 <= it <= 5
+
+test "each reading stays with its own map and link, whatever the order" (minutes: List<Minute>) {
+  Fs.write_file("maps/notes.txt", "")
+  for i, minute in minutes {
+    save_map("{i.zero_pad(6)}.rain", "12:0{minute}:00Z", ["{i} 1000"])
+  }
+
+  order = List.filled_by(minutes.size, i => i).sorted_by(i => (minutes[i], i))
+
+  storm = analyze_storm("maps", [link((0.0, 0.5), (1.0, 0.5)), short_link()], 3)
+  expect storm.maps.map(map => map.file) == order.map(i => "{i.zero_pad(6)}.rain")
+  expect storm.series.map(outline) == [order.map(i => "{i} dB"), order.map(i => "{i + 1000} dB")]
+}
+
 test "only maps that are directly in the folder are read" {
   save_map("A.RAIN", "12:00:00Z", ["1 2"])
   for other in ["notes.txt", "._a.rain", "a.rain.part", "older/b.rain"] {
