@@ -113,6 +113,14 @@ export fn analyze_storm(folder: Str, links: [Link], top_cells: Size) waits -> St
   claim if succeeds { result.has_every_listed_map() }
   claim if succeeds { result.is_true_to_files(top_cells) }
 
+  // Once it has seen a cancel it fails, and it never fails without a cause.
+  claim (fails :canceled) == (must_stop returned true)
+  claim fails
+    == (must_stop returned true
+      or grants.Readable.list_names failed _
+      or grants.Readable.read failed _
+      or rain_map.parse failed _)
+
   analyze_granted(grants.readable(system.any_path(folder)), links, top_cells)
 }
 
@@ -122,7 +130,7 @@ fn analyze_granted(folder: grants.Readable, links: [Link], top_cells: Size) -> S
   claim if succeeds { result.has_every_listed_map() }
   claim if succeeds { result.is_true_to_files(top_cells) }
 
-  names = folder.list_names(".") catch e { fail Problem.unreadable_folder(e.reason) }
+  names = folder.list_names(".") catch e { fail unless_canceled(:unreadable_folder(e.reason)) }
   files = names.filter(name => is_map_name(name))
   prove files == names.filter(names_a_map)
 
@@ -131,7 +139,7 @@ fn analyze_granted(folder: grants.Readable, links: [Link], top_cells: Size) -> S
     invariant traced.map(map => map.summary.file) == files[..i]
     invariant every map in traced { map.is_true_to_file(links, top_cells) }
 
-    if not tasks.yield_now() { fail Problem.canceled }
+    if must_stop() { fail Problem.canceled }
     traced.push(trace_map(file, read_map(folder, file), links, top_cells))
   }
 
@@ -150,8 +158,16 @@ fn read_map(folder: grants.Readable, file: Str) -> RainMap fails Problem {
     }
   }
 
-  contents = folder.read(file) catch e { fail Problem.unreadable_map(file, e.reason) }
+  contents = folder.read(file) catch e { fail unless_canceled(:unreadable_map(file, e.reason)) }
   rain_map.parse(contents) catch e { fail Problem.bad_map(file, e.line, e.expected) }
+}
+
+// Lets other tasks run, and returns true if this one has been canceled.
+fn must_stop() -> Bool { not tasks.yield_now() }
+
+// A cancel also makes the file call that it interrupts fail, which is no fault of the file's.
+fn unless_canceled(take problem: Problem) -> Problem {
+  if must_stop() { :canceled } else { problem }
 }
 
 fn trace_map(file: Str, map: RainMap, links: [Link], top_cells: Size) -> TracedMap {

@@ -1,4 +1,6 @@
+import sim
 import system { FakeDisk }
+import tasks
 
 import ./src/samples { link, map_file }
 
@@ -100,14 +102,66 @@ test "a folder or a map that can't be read fails the call" {
   expect analyze_storm("maps", [], 3) fails :unreadable_map("folder.rain", :is_folder)
 }
 
-test "whatever the disk does, the series is whole or the call fails" {
+fn save_three_maps() {
   for minute in 1..=3 {
     save_map("{4 - minute}.rain", "12:0{minute}:00Z", ["{minute} 0"])
   }
+}
 
+test "whatever the disk does, the series is whole or the call fails" {
+  save_three_maps()
   simulate(() => {
     storm = analyze_storm("maps", [short_link()], 3) catch problem {
       expect problem is :unreadable_folder(_) | :unreadable_map(_, _)
+      return
+    }
+
+    expect outline(storm.series[0]) == ["1 dB", "2 dB", "3 dB"]
+  })
+}
+
+// Lists a folder at once, and then takes a second to say so.
+type SlowListing {}
+
+SlowListing is Fs {
+  forward begin,
+    read,
+    write,
+    list_with_stat,
+    stat_path,
+    prefetch,
+    mkdir,
+    mkdir_above,
+    rename,
+    remove
+
+  fn list(self, at: system.At) -> Fs.list {
+    names = Fs.list(at)
+    _ = tasks.sleep(1s)
+    names
+  }
+}
+
+test "an analysis that's canceled before it begins fails as canceled" {
+  save_three_maps()
+  _ = tasks.within(0s, () => { expect analyze_storm("maps", [], 3) fails :canceled })
+}
+
+test "an analysis that's canceled once the folder is listed fails as canceled" {
+  save_three_maps()
+  with Fs = SlowListing {} {
+    _ = tasks.within(1ms, () => { expect analyze_storm("maps", [], 3) fails :canceled })
+  }
+}
+
+test "whenever a cancel comes, the series is whole or the call fails as canceled" {
+  save_three_maps()
+  simulate(only: [:slow], () => {
+    storm = tasks.limit_waits(
+      1ms * Sim.below(100),
+      () => analyze_storm("maps", [short_link()], 3),
+    ) catch problem {
+      expect problem is :canceled
       return
     }
 
