@@ -67,6 +67,10 @@ spec fn is_reading_of(reading: Reading, link: Link, map: RainMap, top_cells: Siz
     and identical(reading, fade.reading(link, map, top_cells))
 }
 
+spec fn is_grant_for(grant: grants.Readable, folder: Str) -> Bool {
+  identical(grant, grants.readable(system.any_path(folder)))
+}
+
 pub type Problem =
   | unreadable_folder(reason: FsError)
   | unreadable_map(file: Text, reason: FsError)
@@ -105,6 +109,12 @@ spec fn TracedMap.is_traced_on(self, map: RainMap, links: [Link], top_cells: Siz
 export fn analyze_storm(folder: Str, links: [Link], top_cells: Size) waits -> Storm fails Problem {
   // Files are only listed and read, and only through a grant.
   claim never uses files except [grants.Readable.list_names, grants.Readable.read]
+
+  // That grant is for the caller's folder, and only its maps are opened.
+  claim before grants.Readable.list_names(grant, _) { is_grant_for(grant, folder) }
+  claim before grants.Readable.read(grant, file) {
+    is_grant_for(grant, folder) and names_a_map(file)
+  }
 
   claim if succeeds { result.is_in_time_order() and result.has_every_sample(links) }
 
