@@ -42,6 +42,20 @@ pub fn reading(link: Link, map: RainMap, top_cells: Size) -> Reading {
     (result is :missing_cells(_)) == any crossing in path { lacks_rain(crossing, map) }
   }
 
+  claim if grid.trace_path(map.grid, link.from, link.to) is some(path)
+      and result is :missing_cells(cells) {
+    cells == path.filter(crossing => lacks_rain(crossing, map)).map(crossing => crossing.cell)
+  }
+
+  // The attenuation is the sum over all of the path, and it's only withheld if that isn't finite.
+  claim if grid.trace_path(map.grid, link.from, link.to) is some(path) {
+    match result {
+      :measured(fade) => fade.attenuation_db == total_loss_db(link, path, map)
+      :overflow => not total_loss_db(link, path, map).is_finite()
+      :off_grid | :missing_cells(_) => true
+    }
+  }
+
   claim if result is :measured(fade) { fade.attenuation_db.is_finite() }
   claim if is_on_grid and link.from == link.to {
     result is :measured(fade) and fade.attenuation_db == 0.0
@@ -52,6 +66,13 @@ pub fn reading(link: Link, map: RainMap, top_cells: Size) -> Reading {
   var contributions = List<Contribution>(), missing = List<Cell>()
   for i, crossing in crossings {
     invariant (missing.size > 0) == any done in crossings[..i] { lacks_rain(done, map) }
+    invariant missing == crossings[..i].filter(done => lacks_rain(done, map)).map(done => done.cell)
+    invariant if missing.size == 0 {
+      identical(
+        contributions.sum(each => each.attenuation_db),
+        total_loss_db(link, crossings[..i], map),
+      )
+    }
 
     // With no length there's no attenuation, even if the rain is unknown.
     if crossing.length_km == 0.0 { continue }
@@ -70,6 +91,19 @@ pub fn reading(link: Link, map: RainMap, top_cells: Size) -> Reading {
 
 spec fn lacks_rain(crossing: Crossing, map: RainMap) -> Bool {
   map.grid.has(crossing.cell) and crossing.length_km > 0.0 and map.rate(crossing.cell) is none
+}
+
+// The spec's sum: each cell's specific attenuation, times the length of path that's inside it.
+spec fn total_loss_db(link: Link, path: [Crossing], map: RainMap) -> F64 {
+  path.filter(crossing => crossing.length_km > 0.0).sum(crossing => loss_db(link, crossing, map))
+}
+
+spec fn loss_db(link: Link, crossing: Crossing, map: RainMap) -> F64 {
+  if map.grid.has(crossing.cell) and map.rate(crossing.cell) is some(rate) {
+    link.k * rate.pow(link.alpha) * crossing.length_km
+  } else {
+    0.0
+  }
 }
 
 fn contribution(link: Link, crossing: Crossing, rate: RainRate) -> Contribution {

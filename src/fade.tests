@@ -47,6 +47,18 @@ test "the total counts the cells that aren't listed" {
   expect fade_of(link((0.0, 0.5), (4.0, 0.5)), ["5 9 0 5"], 1).attenuation_db == 19.0
 }
 
+test "a cell counts however little of the path it has" {
+  sliver_km = each(1e-3, 1e-6, 1e-9)
+  subject = link((0.5, 0.5), (1.0 + sliver_km, 0.5))
+  expect (fade_of(subject, ["0 8"]).attenuation_db / sliver_km).is_near(8.0, 1e-6)
+  expect read(subject, ["0 NA"]) == :missing_cells([Cell { column: 1, row: 0 }])
+}
+
+test "a long link counts the drizzle in each of its cells" {
+  fade = fade_of(link((0.0, 0.5), (2000.0, 0.5)), ["0.0001 ".repeat(2000)])
+  expect fade.attenuation_db.is_near(0.2, 1e-12)
+}
+
 test "cells that are only touched at a corner add nothing, and may be missing" {
   fade = fade_of(link((0.0, 0.0), (2.0, 2.0)), ["1 NA", "900 2"])
   expect fade.attenuation_db.is_near(3.0 * 2.0.sqrt(), 1e-12)
