@@ -35,25 +35,29 @@ pub type Reading =
 
 pub fn reading(link: Link, map: RainMap, top_cells: Size) -> Reading {
   spec is_on_grid = map.grid.covers(link.from) and map.grid.covers(link.to)
+  spec traced = grid.trace_path(map.grid, link.from, link.to)
 
   // A link is flagged exactly when it leaves the grid, or has some length in a missing cell.
   claim (result is :off_grid) == not is_on_grid
-  claim if grid.trace_path(map.grid, link.from, link.to) is some(path) {
+  claim if traced is some(path) {
     (result is :missing_cells(_)) == any crossing in path { lacks_rain(crossing, map) }
   }
 
-  claim if grid.trace_path(map.grid, link.from, link.to) is some(path)
-      and result is :missing_cells(cells) {
+  claim if traced is some(path) and result is :missing_cells(cells) {
     cells == path.filter(crossing => lacks_rain(crossing, map)).map(crossing => crossing.cell)
   }
 
   // The attenuation is the sum over all of the path, and it's only withheld if that isn't finite.
-  claim if grid.trace_path(map.grid, link.from, link.to) is some(path) {
+  claim if traced is some(path) {
     match result {
-      :measured(fade) => fade.attenuation_db == total_loss_db(link, path, map)
-      :overflow => not total_loss_db(link, path, map).is_finite()
+      :measured(fade) => fade.attenuation_db == total_db(losses(link, path, map))
+      :overflow => not total_db(losses(link, path, map)).is_finite()
       :off_grid | :missing_cells(_) => true
     }
+  }
+
+  claim if traced is some(path) and result is :measured(fade) {
+    are_largest(fade.top_cells, losses(link, path, map), top_cells)
   }
 
   claim if result is :measured(fade) { fade.attenuation_db.is_finite() }
@@ -67,12 +71,7 @@ pub fn reading(link: Link, map: RainMap, top_cells: Size) -> Reading {
   for i, crossing in crossings {
     invariant (missing.size > 0) == any done in crossings[..i] { lacks_rain(done, map) }
     invariant missing == crossings[..i].filter(done => lacks_rain(done, map)).map(done => done.cell)
-    invariant if missing.size == 0 {
-      identical(
-        contributions.sum(each => each.attenuation_db),
-        total_loss_db(link, crossings[..i], map),
-      )
-    }
+    invariant if missing.size == 0 { identical(contributions, losses(link, crossings[..i], map)) }
 
     // With no length there's no attenuation, even if the rain is unknown.
     if crossing.length_km == 0.0 { continue }
@@ -85,6 +84,8 @@ pub fn reading(link: Link, map: RainMap, top_cells: Size) -> Reading {
 
   if not missing.is_empty() { return :missing_cells(missing) }
   attenuation_db = contributions.sum(each => each.attenuation_db)
+  prove identical(contributions, losses(link, crossings, map))
+  prove identical(attenuation_db, total_db(contributions))
   if not attenuation_db.is_finite() { return :overflow }
   :measured(Fade { attenuation_db, top_cells: largest(contributions, top_cells) })
 }
@@ -93,17 +94,35 @@ spec fn lacks_rain(crossing: Crossing, map: RainMap) -> Bool {
   map.grid.has(crossing.cell) and crossing.length_km > 0.0 and map.rate(crossing.cell) is none
 }
 
-// The spec's sum: each cell's specific attenuation, times the length of path that's inside it.
-spec fn total_loss_db(link: Link, path: [Crossing], map: RainMap) -> F64 {
-  path.filter(crossing => crossing.length_km > 0.0).sum(crossing => loss_db(link, crossing, map))
+spec fn total_db(terms: [Contribution]) -> F64 { terms.sum(each => each.attenuation_db) }
+
+// The spec's terms: each cell's specific attenuation, times the length of path that's inside it.
+spec fn losses(link: Link, path: [Crossing], map: RainMap) -> [Contribution] {
+  path.filter(crossing => crossing.length_km > 0.0).map(crossing => Contribution {
+    cell: crossing.cell,
+    rain_mm_per_hour: rate_in(crossing, map),
+    length_km: crossing.length_km,
+    attenuation_db: link.k * rate_in(crossing, map).pow(link.alpha) * crossing.length_km,
+  })
 }
 
-spec fn loss_db(link: Link, crossing: Crossing, map: RainMap) -> F64 {
-  if map.grid.has(crossing.cell) and map.rate(crossing.cell) is some(rate) {
-    link.k * rate.pow(link.alpha) * crossing.length_km
-  } else {
-    0.0
-  }
+// The 0 only gives this a value everywhere. A link that lacks a rate is flagged, and has no sum.
+spec fn rate_in(crossing: Crossing, map: RainMap) -> F64 {
+  if map.grid.has(crossing.cell) and map.rate(crossing.cell) is some(rate) { rate } else { 0.0 }
+}
+
+// Whether `top` has as many as it may of those that added something, largest first, and leaves out
+// none that's larger than one that it has.
+spec fn are_largest(top: [Contribution], all: [Contribution], count: Int) -> Bool {
+  top.size == min(count, all.count(each => each.attenuation_db > 0.0))
+    and (every kept in top {
+      kept.attenuation_db > 0.0 and top.count_of(kept) <= all.count_of(kept)
+    })
+    and (every i in 1..top.size { top[i - 1].attenuation_db >= top[i].attenuation_db })
+    and every each in all {
+      top.count_of(each) > 0
+        or every kept in top { not (each.attenuation_db > kept.attenuation_db) }
+    }
 }
 
 fn contribution(link: Link, crossing: Crossing, rate: RainRate) -> Contribution {
@@ -117,8 +136,29 @@ fn contribution(link: Link, crossing: Crossing, rate: RainRate) -> Contribution 
 }
 
 fn largest(contributions: [Contribution], count: Size) -> List<Contribution> {
+  claim are_largest(result, contributions, count)
+
   var wet = contributions.filter(each => each.attenuation_db > 0.0)
+  spec unsorted = wet
   wet.sort_by(each => -each.attenuation_db)
+  proof permutation_has_same_items(wet, unsorted)
+  prove every each in wet { each.attenuation_db > 0.0 }
+  prove every i in 0..wet.size {
+    every j in 0..i { wet[j].attenuation_db >= wet[i].attenuation_db }
+  }
+
+  prove every each in contributions {
+    if each.attenuation_db > 0.0 {
+      any other in wet { identical(other, each) }
+    }
+  }
+
+  spec top = wet.first_items(count)
+  prove every each in wet {
+    top.count_of(each) > 0 or every kept in top { not (each.attenuation_db > kept.attenuation_db) }
+  } by {
+    count_of_identical(top, each)
+  }
 
   // Copying the few that are kept lets the long list be freed.
   copy wet.first_items(count)

@@ -43,6 +43,26 @@ test "the top cells are the largest, with ties in path order and no dry ones" {
   expect top_columns(["0 0 0 -0"], 9) == []
 }
 
+type Drops = Int where 0 <= it <= 3
+
+test "ties among the top cells are in path order, whichever way the link runs" (
+  first: Drops,
+  rest: List<Drops>,
+  count: u8,
+  is_reversed: Bool,
+) {
+  rates = [first] + rest
+  west = (0.0, 0.5)
+  east = (F64(rates.size), 0.5)
+  subject = if is_reversed { link(east, west) } else { link(west, east) }
+  top = fade_of(subject, [rates.map(rate => "{rate}").join(" ")], count).top_cells
+
+  var along = List.filled_by(rates.size, column => column)
+  if is_reversed { along.reverse() }
+  wettest_first = [3, 2, 1].flat_map(rate => along.filter(column => rates[column] == rate))
+  expect top.map(each => each.cell.column) == wettest_first.first_items(count)
+}
+
 test "the total counts the cells that aren't listed" {
   expect fade_of(link((0.0, 0.5), (4.0, 0.5)), ["5 9 0 5"], 1).attenuation_db == 19.0
 }
