@@ -1,5 +1,7 @@
 // A grid's geometry in kilometres, and the length of a path inside each of its cells.
 
+part grid_spec, grid_proof
+
 import ./walk { Axis, Distance, Stretch }
 
 // Places are rounded to whole micrometres before a path is traced. That undoes the error in a
@@ -41,6 +43,11 @@ export fn trace_path(grid: Grid, from: Point, to: Point) -> List<Crossing>? {
     "a path's ends must be within 1,000,000 km of zero"
 
   claim (result is not none) == (grid.covers(from) and grid.covers(to))
+
+  // Rounding only decides that for an end that's right by the border.
+  claim if result is not none { grid.nearly_covers(from) and grid.nearly_covers(to) }
+  claim if grid.clearly_covers(from) and grid.clearly_covers(to) { result is not none }
+
   claim if result is some(path) {
     path.size >= 1 and every crossing in path { grid.has(crossing.cell) }
   }
@@ -61,8 +68,10 @@ export fn trace_path(grid: Grid, from: Point, to: Point) -> List<Crossing>? {
 
   claim if result is some(path) and from == to { path.size == 1 and path[0].length_km == 0.0 }
 
-  prove if from.x == to.x { micrometres(from.x) == micrometres(to.x) }
-  prove if from.y == to.y { micrometres(from.y) == micrometres(to.y) }
+  proof covers_closely(grid, from)
+  proof covers_closely(grid, to)
+  proof rounds_alike(from.x, to.x)
+  proof rounds_alike(from.y, to.y)
 
   // The grid is convex, so a path is on it if both of its ends are.
   x = try axis(from.x, to.x, grid.origin.x, grid.cell_km, grid.columns)
@@ -106,19 +115,6 @@ fn to_float(n: i128) -> F64 {
   F64(Int(n / (1 << 53))) * F64(1 << 53) + F64(Int(n % (1 << 53)))
 }
 
-pub spec fn Grid.has(self, cell: Cell) -> Bool {
-  0 <= cell.column < @columns and 0 <= cell.row < @rows
-}
-
-pub spec fn Grid.covers(self, place: Point) -> Bool {
-  0 <= micrometres(place.x) - micrometres(@origin.x) <= @columns * micrometres(@cell_km)
-    and 0 <= micrometres(place.y) - micrometres(@origin.y) <= @rows * micrometres(@cell_km)
-}
-
-spec fn Cell.touches(self, other: Cell) -> Bool {
-  (@column - other.column).abs() <= 1 and (@row - other.row).abs() <= 1
-}
-
 // Returns none if either end is off the grid along this axis.
 fn axis(from_km: F64, to_km: F64, origin_km: F64, cell_km: CellSize, cells: CellCount) -> Axis? {
   start = try Distance.of(micrometres(from_km) - micrometres(origin_km))
@@ -131,6 +127,7 @@ fn axis(from_km: F64, to_km: F64, origin_km: F64, cell_km: CellSize, cells: Cell
 fn micrometres(km: F64) -> Int {
   require km.abs() <= max_km
 
+  claim result == rounded(km)
   claim (F64(result) - km * 1e9).abs() <= 1.0
   claim result.abs() <= 1 << 52
 

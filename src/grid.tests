@@ -43,6 +43,12 @@ test "a path that leaves the grid by a micrometre isn't traced" {
   expect trace_path(small, outside, outside) is none
 }
 
+test "an end is rounded to the nearest micrometre" {
+  expect trace_path(small, at(-0.4e-9, 1.0), at(4.0000000004, 1.0)) is not none
+  expect trace_path(small, at(-0.6e-9, 1.0), at(4.0, 1.0)) is none
+  expect trace_path(small, at(0.0, 1.0), at(4.0000000006, 1.0)) is none
+}
+
 test "the longest path's lengths add up" {
   grid = Grid { origin: at(-max_km, -max_km), cell_km: 70.3, columns: 30_000, rows: 30_000 }
   (from, to) = (at(-max_km, max_km), at(max_km, 0.1 - max_km))
