@@ -62,6 +62,9 @@ export fn trace_path(grid: Grid, from: Point, to: Point) -> List<Crossing>? {
     every i in 1..path.size { path[i - 1].cell.touches(path[i].cell) }
   }
 
+  // The cells are those that the caller's path really runs through, in order.
+  claim if result is some(path) { grid.shares_out(path, from, to) }
+
   claim if result is some(path) {
     every crossing in path { crossing.length_km >= 0.0 }
   }
@@ -77,7 +80,19 @@ export fn trace_path(grid: Grid, from: Point, to: Point) -> List<Crossing>? {
   x = try axis(from.x, to.x, grid.origin.x, grid.cell_km, grid.columns)
   y = try axis(from.y, to.y, grid.origin.y, grid.cell_km, grid.rows)
   full = walk.full_progress(x, y)
-  walk.walk(x, y).map(stretch => measure(stretch, full, from, to))
+  stretches = walk.walk(x, y)
+  prove is_course_of(grid.x_course(from, to), x) and is_course_of(grid.y_course(from, to), y)
+  prove every stretch in stretches {
+    is_share_of(
+      grid.share_of(Cell { column: stretch.column, row: stretch.row }, from, to),
+      stretch,
+      full,
+    )
+  } by {
+    stretch_is_share(stretch, x, y, grid.x_course(from, to), grid.y_course(from, to))
+  }
+
+  stretches.map(stretch => measure(stretch, full, from, to))
 }
 
 fn measure(stretch: Stretch, full: i128, from: Point, to: Point) -> Crossing {

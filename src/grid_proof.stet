@@ -111,3 +111,24 @@ proof fn is_before_line(km: F64, offset: Int, line_at_km: F64, line_offset: Int,
   prove line_at_km <= 1e7
   prove F64(offset) <= F64(line_offset)
 }
+
+spec fn is_course_of(course: Course, axis: Axis) -> Bool {
+  course.start == axis.start
+    and course.end == axis.end
+    and course.cell_size == axis.cell_size
+    and course.cells == axis.cells
+}
+
+spec fn is_share_of(share: Share, stretch: Stretch, full: Int) -> Bool {
+  share.enter == stretch.enter and share.leave == stretch.leave and share.full == full
+}
+
+proof fn stretch_is_share(stretch: Stretch, x: Axis, y: Axis, across: Course, up: Course) {
+  require is_course_of(across, x), is_course_of(up, y), walk.fills_its_cell(stretch, x, y)
+
+  claim is_share_of(
+    overlap(across.share_of(stretch.column), up.share_of(stretch.row)),
+    stretch,
+    walk.full_progress(x, y),
+  )
+}

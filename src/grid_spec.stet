@@ -45,3 +45,69 @@ spec fn Grid.clearly_covers(self, place: Point) -> Bool {
   is_well_between(place.x - @origin.x, 0, @columns, @cell_km)
     and is_well_between(place.y - @origin.y, 0, @rows, @cell_km)
 }
+
+// The path along one axis, in whole micrometres from the grid's origin.
+spec data Course { start: Int, end: Int, cell_size: Int, cells: Int }
+
+spec fn Grid.x_course(self, from: Point, to: Point) -> Course {
+  zero = rounded(@origin.x)
+  Course {
+    start: rounded(from.x) - zero,
+    end: rounded(to.x) - zero,
+    cell_size: rounded(@cell_km),
+    cells: @columns,
+  }
+}
+
+spec fn Grid.y_course(self, from: Point, to: Point) -> Course {
+  zero = rounded(@origin.y)
+  Course {
+    start: rounded(from.y) - zero,
+    end: rounded(to.y) - zero,
+    cell_size: rounded(@cell_km),
+    cells: @rows,
+  }
+}
+
+// The part of a path from `enter / full` of the way along it to `leave / full`. It's empty unless
+// `enter < leave`.
+spec data Share { enter: Int, leave: Int, full: Int }
+
+// The part of the path that's in one column, or one row. A path that stays on a grid line belongs
+// to the higher cell, unless the line is the grid's far border.
+spec fn Course.share_of(self, cell: Int) -> Share {
+  low = cell * @cell_size
+  high = low + @cell_size
+  if @start < @end {
+    Share { enter: max(low, @start) - @start, leave: min(high, @end) - @start, full: @end - @start }
+  } else if @end < @start {
+    Share { enter: @start - min(high, @start), leave: @start - max(low, @end), full: @start - @end }
+  } else {
+    is_inside = low <= @start < high or (@start == high and cell == @cells - 1)
+    Share { enter: 0, leave: if is_inside { 1 } else { 0 }, full: 1 }
+  }
+}
+
+// The part of the path that's in a cell is where it's in both the cell's column and its row.
+spec fn Grid.share_of(self, cell: Cell, from: Point, to: Point) -> Share {
+  overlap(@x_course(from, to).share_of(cell.column), @y_course(from, to).share_of(cell.row))
+}
+
+spec fn overlap(a: Share, b: Share) -> Share {
+  Share {
+    enter: max(a.enter * b.full, b.enter * a.full),
+    leave: min(a.leave * b.full, b.leave * a.full),
+    full: a.full * b.full,
+  }
+}
+
+// Whether these cells' shares make up the whole path, in order, with no gap or overlap. None is
+// empty, which leaves out a cell that the path only touches.
+spec fn Grid.shares_out(self, path: [Crossing], from: Point, to: Point) -> Bool {
+  path.size >= 1 and every i, crossing in path {
+    share = @share_of(crossing.cell, from, to)
+    share.enter < share.leave
+      and share.enter == (if i == 0 { 0 } else { @share_of(path[i - 1].cell, from, to).leave })
+      and (i < path.size - 1 or share.leave == share.full)
+  }
+}

@@ -41,6 +41,9 @@ pub fn walk(x: Axis, y: Axis) -> List<Stretch> {
   // cells that the path only touches at a corner.
   claim every stretch in result { is_inside_its_cell(stretch, x, y) }
 
+  // Each stretch has all of the path that's in its cell.
+  claim every stretch in result { fills_its_cell(stretch, x, y) }
+
   // A path that doesn't move has one cell.
   claim if x.start == x.end and y.start == y.end { result.size == 1 }
 
@@ -52,6 +55,9 @@ pub fn walk(x: Axis, y: Axis) -> List<Stretch> {
     invariant y.entry_to(row) * x.span() <= enter < y.exit_from(row) * x.span()
     invariant every stretch in stretches { is_behind(stretch, column, row, x, y) }
     invariant every stretch in stretches { is_inside_its_cell(stretch, x, y) }
+    invariant enter
+      == max(max(x.entry_to(column), 0) * y.span(), max(y.entry_to(row), 0) * x.span())
+    invariant every stretch in stretches { fills_its_cell(stretch, x, y) }
     decreases full - enter
 
     leave_column = i128(x.exit_from(column)) * i128(y.span())

@@ -12,7 +12,7 @@ spec fn Axis.is_on_the_way(self, cell: Int) -> Bool {
     } else if @end < @start {
       low < @start and @end < high
     } else {
-      low <= @start <= high
+      low <= @start < high or (@start == high and cell == @cells - 1)
     }
 }
 
@@ -26,6 +26,17 @@ spec fn Axis.entry_to(self, cell: Int) -> Int {
   } else {
     0
   }
+}
+
+// Whether a stretch runs from where the path enters its cell, or starts, to where it leaves or
+// ends.
+pub spec fn fills_its_cell(stretch: Stretch, x: Axis, y: Axis) -> Bool {
+  (column, row) = (stretch.column, stretch.row)
+  x.is_on_the_way(column)
+    and y.is_on_the_way(row)
+    and stretch.enter
+      == max(max(x.entry_to(column), 0) * y.span(), max(y.entry_to(row), 0) * x.span())
+    and stretch.leave == min(x.exit_from(column) * y.span(), y.exit_from(row) * x.span())
 }
 
 // Numbers the cells so that each step goes up, which is why no cell comes twice.
