@@ -14,6 +14,8 @@ export const max_km: F64 = 1e6
 // A path's lengths add up to its own length to within this, which is a millimetre.
 export const length_tolerance_km: F64 = 1e-6
 
+claim length_tolerance_km == 1e-6
+
 // A place, or a step from one place to another, in kilometres.
 pub data Point { x: F64, y: F64 }
 
@@ -69,6 +71,16 @@ export fn trace_path(grid: Grid, from: Point, to: Point) -> List<Crossing>? {
     every crossing in path { crossing.length_km >= 0.0 }
   }
 
+  claim if result is some(path) {
+    every crossing in path { grid.measures(crossing, from, to) }
+  }
+
+  // The lengths add up to within a millimetre, even in a plain sum of floats. Such a sum rounds at
+  // each cell, so this is for up to 100,000 cells on a path of 1,000 km, or the like.
+  claim if result is some(path) and F64(path.size) * distance_km(from, to) <= 1e8 {
+    (total_km(path) - distance_km(from, to)).abs() <= 1e-6
+  }
+
   claim if result is some(path) and from == to { path.size == 1 and path[0].length_km == 0.0 }
 
   proof covers_closely(grid, from)
@@ -92,7 +104,9 @@ export fn trace_path(grid: Grid, from: Point, to: Point) -> List<Crossing>? {
     stretch_is_share(stretch, x, y, grid.x_course(from, to), grid.y_course(from, to))
   }
 
-  stretches.map(stretch => measure(stretch, full, from, to))
+  path = stretches.map(stretch => measure(stretch, full, from, to))
+  proof lengths_add_up(path, stretches, full, distance_km(from, to))
+  path
 }
 
 fn measure(stretch: Stretch, full: i128, from: Point, to: Point) -> Crossing {
@@ -101,6 +115,11 @@ fn measure(stretch: Stretch, full: i128, from: Point, to: Point) -> Crossing {
 
   claim result.cell.column == stretch.column and result.cell.row == stretch.row
   claim result.length_km >= 0.0
+  claim is_share_of_length(
+    result.length_km,
+    distance_km(from, to),
+    fraction(stretch.leave - stretch.enter, full),
+  )
   claim if from == to { result.length_km == 0.0 }
 
   direction = to - from
@@ -115,7 +134,8 @@ fn measure(stretch: Stretch, full: i128, from: Point, to: Point) -> Crossing {
 fn ratio(part: i128, whole: i128) -> F64 {
   require 0 <= part <= whole, 1 <= whole <= 1 << 106
 
-  claim result.is_finite() and result >= 0.0
+  claim identical(result, fraction(part, whole))
+  claim 0.0 <= result <= 1.001
 
   to_float(part) / to_float(whole)
 }
@@ -124,6 +144,7 @@ fn ratio(part: i128, whole: i128) -> F64 {
 fn to_float(n: i128) -> F64 {
   require 0 <= n <= 1 << 106
 
+  claim identical(result, halves_to_float(n))
   claim 0.0 <= result <= 1e33
   claim if n >= 1 { result >= 0.5 }
 

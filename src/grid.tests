@@ -53,7 +53,33 @@ test "the longest path's lengths add up" {
   grid = Grid { origin: at(-max_km, -max_km), cell_km: 70.3, columns: 30_000, rows: 30_000 }
   (from, to) = (at(-max_km, max_km), at(max_km, 0.1 - max_km))
   total = crossings(grid, from, to).sum(crossing => crossing.length_km)
-  expect total.is_near(2e6.hypot(2e6 - 0.1), length_tolerance_km)
+  expect total.is_near(2e6.hypot(2e6 - 0.1), 1e-6)
+}
+
+// Kahan's sum, whose own error doesn't grow with the number of lengths.
+fn careful_total_km(path: [Crossing]) -> F64 {
+  var total = 0.0, excess = 0.0
+  for crossing in path {
+    term = crossing.length_km - excess
+    next = total + term
+    excess = next - total - term
+    total = next
+  }
+
+  total
+}
+
+// A plain sum of these lengths is off by 2 cm, from its own rounding.
+test "the lengths add up beyond where a plain sum is proved to" {
+  grid = Grid { origin: at(-max_km, 0.0), cell_km: 3.3, columns: 1_000_000, rows: 1 }
+  expect careful_total_km(crossings(grid, at(-max_km, 0.0), at(max_km, 0.0))).is_near(2e6, 1e-6)
+}
+
+type Wide = i128 where 0 <= it <= 1 << 106
+
+// The claims convert in halves too, so only this compares that with a plain conversion.
+test "converting in halves gives the nearest float" (n: Wide, shift: u8) {
+  expect to_float(n >> (shift % 107)) == F64(n >> (shift % 107))
 }
 
 // The model clips the path to each cell of the grid in turn, and knows nothing of stepping. Its

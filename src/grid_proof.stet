@@ -132,3 +132,106 @@ proof fn stretch_is_share(stretch: Stretch, x: Axis, y: Axis, across: Course, up
     walk.full_progress(x, y),
   )
 }
+
+proof fn fractions_add(enter: Int, leave: Int, full: Int) {
+  require 0 <= enter <= leave <= full, 1 <= full <= 1 << 106
+
+  claim 0.0 <= fraction(enter, full) <= 1.001
+  claim 0.0 <= fraction(leave, full) <= 1.001
+  claim 0.0 <= fraction(leave - enter, full) <= 1.001
+  claim (fraction(enter, full) + fraction(leave - enter, full) - fraction(leave, full)).abs()
+    <= 4e-15
+}
+
+spec fn is_divided(path: [Crossing], stretches: [Stretch], full: Int, whole_km: F64) -> Bool {
+  path.size == stretches.size and every i, stretch in stretches {
+    0 <= stretch.enter < stretch.leave <= full
+      and stretch.enter == (if i == 0 { 0 } else { stretches[i - 1].leave })
+      and is_share_of_length(
+        path[i].length_km,
+        whole_km,
+        fraction(stretch.leave - stretch.enter, full),
+      )
+  }
+}
+
+proof fn lengths_add_up(path: [Crossing], stretches: [Stretch], full: Int, whole_km: F64) {
+  require 1 <= full <= 1 << 106, 0.0 <= whole_km <= 3e6, 1 <= path.size <= 1 << 48
+  require is_divided(path, stretches, full, whole_km), stretches[stretches.size - 1].leave == full
+
+  claim if F64(path.size) * whole_km <= 1e8 { (total_km(path) - whole_km).abs() <= 1e-6 }
+
+  lengths_so_far(path, stretches, full, whole_km, path.size)
+  prove path[..path.size].size == path.size and identical(path[..path.size], path)
+  prove (fraction(full, full) - 1.0).abs() <= 1e-15
+  within_tolerance(total_km(path), path.size, whole_km, fraction(full, full))
+}
+
+proof fn within_tolerance(total: F64, count: Int, whole_km: F64, reached: F64) {
+  require 1 <= count <= 1 << 48, 0.0 <= whole_km <= 3e6, (reached - 1.0).abs() <= 1e-15
+  require is_running_total(total, count, whole_km, reached)
+
+  claim if F64(count) * whole_km <= 1e8 { (total - whole_km).abs() <= 1e-6 }
+
+  prove total.abs() <= 2e7
+}
+
+// How far a sum of `count` lengths may be from the distance that they reach along the path.
+spec fn is_running_total(km: F64, count: Int, whole_km: F64, reached: F64) -> Bool {
+  km >= 0.0 and (km - whole_km * reached).abs() <= F64(count) * (whole_km * 9e-15 + 1e-25)
+}
+
+proof fn lengths_so_far(
+  path: [Crossing],
+  stretches: [Stretch],
+  full: Int,
+  whole_km: F64,
+  count: Int,
+) {
+  require 1 <= full <= 1 << 106, 0.0 <= whole_km <= 3e6, 0 <= count <= path.size <= 1 << 48
+  require is_divided(path, stretches, full, whole_km)
+
+  claim is_running_total(
+    total_km(path[..count]),
+    count,
+    whole_km,
+    fraction(if count == 0 { 0 } else { stretches[count - 1].leave }, full),
+  )
+  decreases count
+
+  if count > 0 {
+    last = stretches[count - 1]
+    lengths_so_far(path, stretches, full, whole_km, count - 1)
+    fractions_add(last.enter, last.leave, full)
+    one_more_length(
+      total_km(path[..count - 1]),
+      path[count - 1].length_km,
+      count - 1,
+      whole_km,
+      fraction(last.enter, full),
+      fraction(last.leave - last.enter, full),
+      fraction(last.leave, full),
+    )
+    prove identical(
+      total_km(path[..count]),
+      total_km(path[..count - 1]) + path[count - 1].length_km,
+    )
+  }
+}
+
+proof fn one_more_length(
+  total: F64,
+  km: F64,
+  count: Int,
+  whole_km: F64,
+  before: F64,
+  part: F64,
+  reached: F64,
+) {
+  require 0 <= count < 1 << 48, 0.0 <= whole_km <= 3e6
+  require 0.0 <= before <= 1.001, 0.0 <= part <= 1.001, 0.0 <= reached <= 1.001
+  require (before + part - reached).abs() <= 4e-15
+  require is_running_total(total, count, whole_km, before), is_share_of_length(km, whole_km, part)
+
+  claim is_running_total(total + km, count + 1, whole_km, reached)
+}

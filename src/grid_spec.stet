@@ -111,3 +111,31 @@ spec fn Grid.shares_out(self, path: [Crossing], from: Point, to: Point) -> Bool 
       and (i < path.size - 1 or share.leave == share.full)
   }
 }
+
+spec fn distance_km(from: Point, to: Point) -> F64 {
+  ((to.x - from.x) * (to.x - from.x) + (to.y - from.y) * (to.y - from.y)).sqrt()
+}
+
+// `part / whole` as a float, for numbers up to 2^106. They're converted in two halves, as proofs
+// know nothing about converting more than 64 bits.
+spec fn fraction(part: Int, whole: Int) -> F64 { halves_to_float(part) / halves_to_float(whole) }
+
+spec fn halves_to_float(n: Int) -> F64 {
+  if 0 <= n <= 1 << 106 { F64(n / (1 << 53)) * F64(1 << 53) + F64(n % (1 << 53)) } else { 0.0 }
+}
+
+// Whether a cell's length is its share of the path's, to 15 digits.
+spec fn Grid.measures(self, crossing: Crossing, from: Point, to: Point) -> Bool {
+  share = @share_of(crossing.cell, from, to)
+  is_share_of_length(
+    crossing.length_km,
+    distance_km(from, to),
+    fraction(share.leave - share.enter, share.full),
+  )
+}
+
+spec fn is_share_of_length(km: F64, whole_km: F64, part: F64) -> Bool {
+  km >= 0.0 and (km - whole_km * part).abs() <= 1e-15 * (whole_km * part) + 1e-30
+}
+
+spec fn total_km(path: [Crossing]) -> F64 { path.sum(crossing => crossing.length_km) }

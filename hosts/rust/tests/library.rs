@@ -161,7 +161,8 @@ fn a_million_cells_add_up_to_the_length_of_their_path() {
 
     // The two spans have no common factor, so the path meets no corner on the way.
     assert_eq!(path.len(), 600_000 + 599_999 - 1);
-    assert!((total - f64::hypot(600.0, 599.999)).abs() <= LENGTH_TOLERANCE_KM);
+    assert!((total - f64::hypot(600.0, 599.999)).abs() <= 1e-6);
+    assert_eq!(LENGTH_TOLERANCE_KM, 1e-6);
 }
 
 #[test]
