@@ -1,6 +1,6 @@
 // A grid's geometry in kilometres, and the length of a path inside each of its cells.
 
-part grid_spec, grid_proof
+part grid_spec, grid_proof, place_proof
 
 import ./walk { Axis, Distance, Stretch }
 
@@ -75,6 +75,18 @@ export fn trace_path(grid: Grid, from: Point, to: Point) -> List<Crossing>? {
     every crossing in path { grid.measures(crossing, from, to) }
   }
 
+  // Each crossing begins and ends on the path, and inside its cell as the caller would draw it.
+  claim if result is some(path) {
+    every crossing in path { grid.locates(crossing, from, to) }
+  }
+
+  claim if result is some(path) {
+    every crossing in path {
+      grid.nearly_holds(crossing.cell, crossing.entry)
+        and grid.nearly_holds(crossing.cell, crossing.exit)
+    }
+  }
+
   // The lengths add up to within a millimetre, even in a plain sum of floats. Such a sum rounds at
   // each cell, so this is for up to 100,000 cells on a path of 1,000 km, or the like.
   claim if result is some(path) and F64(path.size) * distance_km(from, to) <= 1e8 {
@@ -105,6 +117,20 @@ export fn trace_path(grid: Grid, from: Point, to: Point) -> List<Crossing>? {
   }
 
   path = stretches.map(stretch => measure(stretch, full, from, to))
+  prove every crossing in path {
+    grid.has(crossing.cell)
+      and grid.locates(crossing, from, to)
+      and grid.share_of(crossing.cell, from, to).enter
+        < grid.share_of(crossing.cell, from, to).leave
+  }
+
+  prove every crossing in path {
+    grid.nearly_holds(crossing.cell, crossing.entry)
+      and grid.nearly_holds(crossing.cell, crossing.exit)
+  } by {
+    crossing_is_in_cell(grid, crossing, from, to)
+  }
+
   proof lengths_add_up(path, stretches, full, distance_km(from, to))
   path
 }
@@ -121,6 +147,8 @@ fn measure(stretch: Stretch, full: i128, from: Point, to: Point) -> Crossing {
     fraction(stretch.leave - stretch.enter, full),
   )
   claim if from == to { result.length_km == 0.0 }
+  claim is_along(result.entry, from, to, fraction(stretch.enter, full))
+  claim is_along(result.exit, from, to, fraction(stretch.leave, full))
 
   direction = to - from
   Crossing {

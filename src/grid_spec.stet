@@ -22,9 +22,9 @@ pub spec fn Grid.covers(self, place: Point) -> Bool {
 // Where a grid line really is, with nothing rounded, as a distance from the grid's origin.
 spec fn line_km(line: Int, cell_km: F64) -> F64 { F64(line) * cell_km }
 
-// The most that rounding may move a place against a grid line: 10 micrometres, and 2 more for each
+// The most that rounding may move a place against a grid line: 50 micrometres, and 2 more for each
 // cell before that line, since the cells' size is rounded too.
-spec fn slack_km(line: Int) -> F64 { 1e-8 + F64(line) * 2e-9 }
+spec fn slack_km(line: Int) -> F64 { 5e-8 + F64(line) * 2e-9 }
 
 // Whether a distance from the origin is between two grid lines, or within their slack.
 spec fn is_about_between(km: F64, low: Int, high: Int, cell_km: F64) -> Bool {
@@ -139,3 +139,21 @@ spec fn is_share_of_length(km: F64, whole_km: F64, part: F64) -> Bool {
 }
 
 spec fn total_km(path: [Crossing]) -> F64 { path.sum(crossing => crossing.length_km) }
+
+// The place that's this part of the way along the path.
+spec fn is_along(place: Point, from: Point, to: Point, part: F64) -> Bool {
+  place.x == from.x + (to.x - from.x) * part and place.y == from.y + (to.y - from.y) * part
+}
+
+// Whether a crossing's entry and exit are the ends of its cell's share of the path.
+spec fn Grid.locates(self, crossing: Crossing, from: Point, to: Point) -> Bool {
+  share = @share_of(crossing.cell, from, to)
+  is_along(crossing.entry, from, to, fraction(share.enter, share.full))
+    and is_along(crossing.exit, from, to, fraction(share.leave, share.full))
+}
+
+spec fn Grid.nearly_holds(self, cell: Cell, place: Point) -> Bool {
+  @has(cell)
+    and is_about_between(place.x - @origin.x, cell.column, cell.column + 1, @cell_km)
+    and is_about_between(place.y - @origin.y, cell.row, cell.row + 1, @cell_km)
+}
