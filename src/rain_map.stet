@@ -30,6 +30,19 @@ pub data BadLine { line: Int, expected: Expected }
 const header_lines = 5
 
 pub fn parse(contents: [u8]) -> RainMap fails BadLine {
+  // No file, however damaged, makes this panic or hang.
+  claim never panics
+  claim terminates
+
+  // Each cell's rate is the word at its row and column, so it's missing exactly where that's NA.
+  claim if succeeds {
+    every row in 0..result.grid.rows {
+      every column in 0..result.grid.columns {
+        is_written_at(contents.parts('\n'), row, column, result.rate(Cell { column, row }))
+      }
+    }
+  }
+
   lines = contents.split('\n').list()
   ["1"] = header(lines, 1, "rain-map") else fail BadLine { line: 1, expected: :format_line }
   origin = parse_origin(header(lines, 2, "origin_km"))
@@ -44,6 +57,9 @@ pub fn parse(contents: [u8]) -> RainMap fails BadLine {
   // The list grows as rates are read, so a header can't make it larger than the file warrants.
   var rates = List<RainRate?>()
   for row in 0..rows {
+    invariant rates.size == row * columns
+    invariant every done in 0..row { has_row(lines, done, columns, rates) }
+
     index = header_lines + row
     text = lines.get(index) else fail BadLine { line: index + 1, expected: :full_row }
     parse_row(text, index + 1, columns, edit rates)
@@ -61,6 +77,26 @@ pub fn parse(contents: [u8]) -> RainMap fails BadLine {
   }
 
   RainMap { time: taken_at, grid: Grid { origin, cell_km, columns, rows }, rates }
+}
+
+spec fn is_written_at(lines: [[u8]], row: Int, column: Int, rate: RainRate?) -> Bool {
+  lines.get(5 + row) is some(line)
+    and line.word_list().get(column) is some(word)
+    and spells(word, rate)
+}
+
+spec fn spells(word: [u8], rate: RainRate?) -> Bool {
+  if rate is some(number) {
+    word.size <= 1 << 48 and word.to_float() is some(written) and written == number
+  } else {
+    word == "NA"
+  }
+}
+
+spec fn has_row(lines: [[u8]], row: Int, columns: Int, rates: [RainRate?]) -> Bool {
+  0 <= row * columns and row * columns + columns <= rates.size and every column in 0..columns {
+    is_written_at(lines, row, column, rates[row * columns + column])
+  }
 }
 
 // Returns none if the cell is missing.
@@ -101,8 +137,22 @@ fn parse_time(words: [Text]) -> Moment? {
 }
 
 fn parse_row(text: [u8], line: Int, columns: CellCount, edit rates: List<RainRate?>) fails BadLine {
+  spec words = text.word_list()
+
+  claim if succeeds {
+    words.size == columns
+      and rates.size == old rates.size + columns
+      and (every i in 0..old rates.size { identical(rates[i], (old rates)[i]) })
+      and every i, word in words { spells(word, rates[old rates.size + i]) }
+  }
+
   size_before = rates.size
   for word in text.words() {
+    invariant size_before <= rates.size <= size_before + words.size
+      and _rest.remaining() == words[rates.size - size_before..]
+    invariant every i in 0..size_before { identical(rates[i], (old rates)[i]) }
+    invariant every i in 0..rates.size - size_before { spells(words[i], rates[size_before + i]) }
+
     if word == "NA" {
       rates.push(none)
     } else {

@@ -82,6 +82,7 @@ test "any rates are read back as they were written" (
   }
 
   map = parse(text)
+  expect map.missing_cells() == text.count("NA")
   for row, rates in all_rows {
     for column, rate in rates { expect map.rate(Cell { column, row }) == rate }
   }
