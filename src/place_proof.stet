@@ -150,7 +150,7 @@ proof fn is_in_band(
   offset_rounds_closely(from_km, origin_km)
   offset_rounds_closely(to_km, origin_km)
   rounds_closely(cell_km)
-  prove F64(course.start).abs() <= 2.3e15
+  offset_fits_a_float(course.start)
   (low, high) = (cell * course.cell_size, (cell + 1) * course.cell_size)
   prove 0 <= low <= 1 << 51 and low <= high <= 1 << 52
   line_rounds_closely(cell, cell_km)
@@ -158,7 +158,7 @@ proof fn is_in_band(
   at = F64(course.start) + F64(course.end - course.start) * part
   offset_rounds_closely(to_km, from_km)
   prove course.end - course.start == rounded(to_km) - rounded(from_km)
-  prove F64(course.end - course.start).abs() <= 2.3e15
+  offset_fits_a_float(course.end - course.start)
   interpolates_closely(
     from_km,
     to_km,
@@ -246,4 +246,10 @@ proof fn interpolates_closely(
   claim (km - origin_km).abs() <= 5e6
   claim (start + step * part).abs() <= 5e15
   claim ((km - origin_km) * 1e9 - (start + step * part)).abs() <= 15.0
+}
+
+proof fn offset_fits_a_float(offset: Int) {
+  require offset.abs() <= 1 << 51
+
+  claim F64(offset).abs() <= 2.3e15
 }
