@@ -142,7 +142,6 @@ fn analyze_granted(folder: grants.Readable, links: [Link], top_cells: Size) -> S
 
   names = folder.list_names(".") catch e { fail unless_canceled(:unreadable_folder(e.reason)) }
   files = names.filter(name => is_map_name(name))
-  prove files == names.filter(names_a_map)
 
   var traced = List<TracedMap>()
   for i, file in files {
@@ -210,7 +209,6 @@ fn in_time_order(take traced: List<TracedMap>, links: [Link]) -> Storm {
   }
 
   traced.sort_by(map => map.summary.time)
-  proof permutation_map(traced, old traced, map => map.summary.file)
   Storm {
     maps: traced.map(map => map.summary),
     series: List.filled_by(links.size, i => Series {

@@ -139,9 +139,9 @@ fn largest(contributions: [Contribution], count: Size) -> List<Contribution> {
   claim are_largest(result, contributions, count)
 
   var wet = contributions.filter(each => each.attenuation_db > 0.0)
-  spec unsorted = wet
   wet.sort_by(each => -each.attenuation_db)
-  proof permutation_has_same_items(wet, unsorted)
+
+  // Any that's left out is either dry, or sorted after all of those that are kept.
   prove every each in wet { each.attenuation_db > 0.0 }
   prove every i in 0..wet.size {
     every j in 0..i { wet[j].attenuation_db >= wet[i].attenuation_db }
@@ -156,8 +156,6 @@ fn largest(contributions: [Contribution], count: Size) -> List<Contribution> {
   spec top = wet.first_items(count)
   prove every each in wet {
     top.count_of(each) > 0 or every kept in top { not (each.attenuation_db > kept.attenuation_db) }
-  } by {
-    count_of_identical(top, each)
   }
 
   // Copying the few that are kept lets the long list be freed.

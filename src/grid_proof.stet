@@ -55,11 +55,6 @@ proof fn is_far(line: Int, size: Int, cell_km: CellSize) {
   // The first line that's this far has a product that's small enough for a float.
   first = (1 << 52) / size + 1
   prove first <= line and 1 << 52 < first * size <= 1 << 53
-  prove F64(first * size) >= 4.5e15
-  prove F64(first) * F64(size) >= 4.45e15
-  prove F64(first) <= F64(line) * 1.001
-  prove F64(line) * F64(size) >= 4.4e15
-  prove F64(line) * (cell_km + 2e-9) >= 4.3e6
 }
 
 proof fn covers_closely(grid: Grid, place: Point) {
@@ -107,9 +102,6 @@ proof fn is_before_line(km: F64, offset: Int, line_at_km: F64, line_offset: Int,
   require km <= line_at_km - slack_km(line)
 
   claim offset <= line_offset
-
-  prove line_at_km <= 1e7
-  prove F64(offset) <= F64(line_offset)
 }
 
 spec fn is_course_of(course: Course, axis: Axis) -> Bool {
@@ -172,8 +164,6 @@ proof fn within_tolerance(total: F64, count: Int, whole_km: F64, reached: F64) {
   require is_running_total(total, count, whole_km, reached)
 
   claim if F64(count) * whole_km <= 1e8 { (total - whole_km).abs() <= 1e-6 }
-
-  prove total.abs() <= 2e7
 }
 
 // How far a sum of `count` lengths may be from the distance that they reach along the path.

@@ -39,7 +39,6 @@ proof fn place_is_in_cell(
   offset_rounds_closely(from.y, to.y)
   prove 1 <= x.full <= 1 << 51 and 1 <= y.full <= 1 << 51
   prove x.enter < x.leave and y.enter < y.leave
-  prove 0 <= x.enter and x.leave <= x.full and 0 <= y.enter and y.leave <= y.full
   fraction_is_between(x.enter, x.leave, x.full, y.full, progress, share.full)
   fraction_is_between(y.enter, y.leave, y.full, x.full, progress, share.full)
   part = fraction(progress, share.full)
@@ -94,12 +93,7 @@ proof fn quotient_cancels(part: F64, span: F64, scale: F64, above: F64, below: F
 
   claim (span * (above / below) - part).abs() <= 7.0
 
-  if part == 0.0 {
-    prove above == 0.0
-  } else {
-    prove 0.5 <= above
-    divides_out(part, span, scale, above, below)
-  }
+  if part != 0.0 { divides_out(part, span, scale, above, below) }
 }
 
 proof fn divides_out(part: F64, span: F64, scale: F64, above: F64, below: F64) {
@@ -212,8 +206,6 @@ proof fn is_past_line(km: F64, at: F64, line_offset: Int, line_at_km: F64, line:
   require (F64(line_offset) - line_at_km * 1e9).abs() <= 3.0 + F64(line) * 1.1
 
   claim line_at_km - slack_km(line) <= km
-
-  prove line_at_km <= 1e7
 }
 
 proof fn is_short_of_line(km: F64, at: F64, line_offset: Int, line_at_km: F64, line: Int) {
@@ -225,8 +217,6 @@ proof fn is_short_of_line(km: F64, at: F64, line_offset: Int, line_at_km: F64, l
   require (F64(line_offset) - line_at_km * 1e9).abs() <= 3.0 + F64(line) * 1.1
 
   claim km <= line_at_km + slack_km(line)
-
-  prove line_at_km <= 1e7
 }
 
 proof fn interpolates_closely(

@@ -150,8 +150,6 @@ fn parse_row(text: [u8], line: Int, columns: CellCount, edit rates: List<RainRat
   for word in text.words() {
     invariant size_before <= rates.size <= size_before + words.size
       and _rest.remaining() == words[rates.size - size_before..]
-    invariant every i in 0..size_before { identical(rates[i], (old rates)[i]) }
-    invariant every i in 0..rates.size - size_before { spells(words[i], rates[size_before + i]) }
 
     if word == "NA" {
       rates.push(none)

@@ -54,10 +54,14 @@ pub fn walk(x: Axis, y: Axis) -> List<Stretch> {
     invariant x.entry_to(column) * y.span() <= enter < x.exit_from(column) * y.span()
     invariant y.entry_to(row) * x.span() <= enter < y.exit_from(row) * x.span()
     invariant every stretch in stretches { is_behind(stretch, column, row, x, y) }
-    invariant every stretch in stretches { is_inside_its_cell(stretch, x, y) }
     invariant enter
       == max(max(x.entry_to(column), 0) * y.span(), max(y.entry_to(row), 0) * x.span())
-    invariant every stretch in stretches { fills_its_cell(stretch, x, y) }
+
+    // What's claimed of each stretch holds from when it's pushed.
+    invariant every stretch in stretches {
+      is_inside_its_cell(stretch, x, y) and fills_its_cell(stretch, x, y)
+    }
+
     decreases full - enter
 
     leave_column = i128(x.exit_from(column)) * i128(y.span())
