@@ -123,7 +123,9 @@ export fn analyze_storm(folder: Str, links: [Link], top_cells: Size) waits -> St
   claim if succeeds { result.has_every_listed_map() }
   claim if succeeds { result.is_true_to_files(top_cells) }
 
-  // Once it has seen a cancel it fails, and it never fails without a cause.
+  // It looks for a cancel before each map, and fails if it sees one. It never fails without a
+  // cause.
+  claim before grants.Readable.read(_, _) { must_stop.calls.size > grants.Readable.read.calls.size }
   claim (fails :canceled) == (must_stop returned true)
   claim fails
     == (must_stop returned true
@@ -147,6 +149,7 @@ fn analyze_granted(folder: grants.Readable, links: [Link], top_cells: Size) -> S
   for i, file in files {
     invariant traced.map(map => map.summary.file) == files[..i]
     invariant every map in traced { map.is_true_to_file(links, top_cells) }
+    invariant must_stop.calls.size >= grants.Readable.read.calls.size
 
     if must_stop() { fail Problem.canceled }
     traced.push(trace_map(file, read_map(folder, file), links, top_cells))
