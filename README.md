@@ -49,7 +49,7 @@ async fn print_fades() -> Result<(), Box<dyn std::error::Error>> {
 
 - `analyze_storm(folder, links, top_cells)` returns a summary of each map, in time order, and a series for each link. It runs on any executor, or on `stet::block_on`. It holds its thread while it works on a map, and yields between maps.
 - A reading is `Measured`, with up to `top_cells` cells, or it's a flag: `OffGrid`, `MissingCells` with those cells, or `Overflow` if the sum is too large for a float. A map's summary also counts its missing cells.
-- A map that's unreadable or malformed fails the whole call, with a `Problem` that names the file, and the line if it's malformed.
+- A map that's unreadable or malformed fails the whole call, with a `Problem` that names the file, and the line if it's malformed. A call that's canceled before its last map has been read fails with `Canceled`.
 - `trace_path(grid, from, to)` returns the cells of one path and its length in each, without reading any file.
 - Places are in kilometres, on the same plane as the maps' origins. They're rounded to a micrometre for tracing, so a path that's written in decimals as passing through a corner really does. For that they have to be within 1,000,000 km of zero. A link's frequency, `k` and `alpha` have to be finite and more than 0. A call that breaks those rules is rejected.
 
@@ -72,21 +72,37 @@ A map is a text file whose name ends in `.rain`.
 - The file ends with a line break, which shows that its last number wasn't cut off.
 
 ## What's proved, and what's tested
-**Proved,** for every call that returns:
-- A path is traced exactly when both of its ends are on the grid once they're rounded, and a link is flagged as off the grid exactly when they aren't.
-- A traced path has at least one cell. Each of its cells is on the grid, appears once, and shares an edge or a corner with the one before it. No length is negative.
-- In whole micrometres, the cells' shares cover the path in order with no gap or overlap, and each share is more than nothing and lies inside its cell. So a cell that's only touched at a corner isn't listed. Converting the path to micrometres, and its shares back to kilometres, is only tested.
+The proofs are about calls that return, and they don't rule out running out of memory.
+
+**Proved of a path,** on the caller's own grid and ends, with those rounded to the nearest micrometre:
+- It's traced exactly when both of its ends are on the grid.
+- It has at least one cell. Each is on the grid, appears once, and shares an edge or a corner with the one before it.
+- A cell's share is exactly the part of the path that's inside it. The shares cover the path in order with no gap or overlap, and none is empty, so a cell that's only touched at a corner isn't listed.
+- No length is negative, and each is its cell's share of the path's length, to 15 digits. A crossing's entry and exit are the ends of that share.
+- A plain sum of the lengths is within `LENGTH_TOLERANCE_KM`, a millimetre, of the path's length, if that length in kilometres times the number of cells is at most 100 million. That allows 100,000 cells on a path of 1,000 km. Far beyond it the sum's own rounding can exceed a millimetre, so use a compensated sum there.
+- Against the grid as the caller gave it, with nothing rounded, each entry and exit is inside its cell, and a path is refused or traced on the right side of the border. Both are to within 50 micrometres, plus 2 for each cell from the origin.
+
+**Proved of a link on a map:**
+- It's flagged as off the grid exactly when its path isn't traced. Otherwise it's flagged for missing cells exactly when it has some length in one, and those are the cells that are listed, in order.
+- Otherwise its attenuation is the sum of `k * R^alpha` times the length, over every traced cell that has any. It's flagged as an overflow exactly when that sum isn't finite. The proof takes `pow` as it is.
+- The top cells are the largest terms of that sum, largest first. There are as many as were asked for, or else all that added something.
 - A link on the grid whose ends coincide crosses one cell, with zero length and zero attenuation.
-- A link on the grid is flagged for missing cells exactly when it has some length in one. Looking a cell up in the map is only tested.
-- An attenuation that's reported is finite.
-- The maps come back in time order, and each link has one sample for each of them, with that map's time.
+- A cell's rate is the word at its row and column of the file, and it's missing exactly where that's `NA`. No file makes the parser panic or hang.
+
+**Proved of a storm:**
+- The folder is listed once, and each map in that list is reported exactly once, in time order, or else the call fails. A map that's added after the listing isn't seen.
+- Each link has one sample for each map. It has that map's time, and the link's reading on what was read from that map's file.
+- The call looks for a cancel before each map, and fails as `Canceled` exactly when it sees one. Otherwise it fails exactly when the folder can't be listed, or a map can't be read or parsed.
+- The grant that it reads through is for the caller's folder, and it only opens maps.
 
 **Checked by the compiler:** the library only lists and reads files, and only through a grant.
 
 **Checked at run time:** the grant refuses a file outside the folder, even by way of a symbolic link. That's tested on a real disk too. Indexes and integer sums that aren't proved safe are checked as they run, and a bad one would abort the call.
 
 **Only tested:**
-- That the lengths add up to the link's length, to within `LENGTH_TOLERANCE_KM`, which is a millimetre. Each length is also compared with a slow model that clips the path to every cell.
-- The attenuation's value, the top cells, which missing cells are listed, and that each reading lands in the right sample.
-- Reading the map format, and that no map is left out, even when the disk fails.
+- That the lengths add up on a path beyond the limit above.
+- Turning a share's whole numbers into floats, which the claims do in the same way as the code. Each length is also compared with a slow model that clips the path to every cell.
+- The order of top cells that tie, and of maps that have the same time.
+- Reading a map's header, counting its missing cells, and which files are accepted or refused, including those that are cut off.
+- That a real cancel is seen, and which file, line and reason a failure names.
 - The Rust caller.
