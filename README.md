@@ -49,7 +49,7 @@ async fn print_fades() -> Result<(), Box<dyn std::error::Error>> {
 
 - `analyze_storm(folder, links, top_cells)` returns a summary of each map, in time order, and a series for each link. It runs on any executor, or on `stet::block_on`. It holds its thread while it works on a map, and yields between maps.
 - A reading is `Measured`, with up to `top_cells` cells, or it's a flag: `OffGrid`, `MissingCells` with those cells, or `Overflow` if the sum is too large for a float. A map's summary also counts its missing cells.
-- A map that's unreadable or malformed fails the whole call, with a `Problem` that names the file, and the line if it's malformed. A call that's canceled before its last map has been read fails with `Canceled`.
+- A map that's unreadable or malformed fails the whole call, with a `Problem` that names the file, and the line if it's malformed. A canceled call fails with `Canceled`, or returns the whole storm if the cancel came too late.
 - `trace_path(grid, from, to)` returns the cells of one path and its length in each, without reading any file.
 - Places are in kilometres, on the same plane as the maps' origins. They're rounded to a micrometre for tracing, so a path that's written in decimals as passing through a corner really does. For that they have to be within 1,000,000 km of zero. A link's frequency, `k` and `alpha` have to be finite and more than 0. A call that breaks those rules is rejected.
 
