@@ -1,3 +1,5 @@
+import file_details
+import io
 import sim
 import system { FakeDisk }
 import tasks
@@ -167,4 +169,32 @@ test "whenever a cancel comes, the series is whole or the call fails as canceled
 
     expect outline(storm.series[0]) == ["1 dB", "2 dB", "3 dB"]
   })
+}
+
+// Another storm, whose files have the same names and times as those of `save_three_maps`.
+fn save_other_storm() {
+  for minute in 1..=3 {
+    Fs.write_file("other/{4 - minute}.rain", map_file(["50 0"], "2027-01-07T12:0{minute}:00Z"))
+  }
+}
+
+fn point_latest_at(folder: Path) {
+  file_details.make_symlink(folder, "next")
+  io.rename("next", "latest")
+}
+
+test "a folder that's replaced once it's listed fails the call" {
+  save_three_maps()
+  save_other_storm()
+  point_latest_at("maps")
+
+  with Fs = SlowListing {} {
+    _ = tasks.all(
+      () => { expect analyze_storm("latest", [short_link()], 3) fails _ },
+      () => {
+        _ = tasks.sleep(1ms)
+        point_latest_at("other")
+      },
+    )
+  }
 }
