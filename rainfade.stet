@@ -71,6 +71,15 @@ spec fn is_grant_for(grant: grants.Readable, folder: Str) -> Bool {
   identical(grant, grants.readable(system.any_path(folder)))
 }
 
+// Whether the grant has been seen to lead to two different folders.
+spec fn was_replaced() -> Bool {
+  any grants.Readable.stat(_, _) returned first {
+    any grants.Readable.stat(_, _) returned second {
+      first is some(a) and second is some(b) and (a.device, a.inode) != (b.device, b.inode)
+    }
+  }
+}
+
 pub type Problem =
   | unreadable_folder(reason: FsError)
   | unreadable_map(file: Text, reason: FsError)
@@ -114,6 +123,14 @@ export fn analyze_storm(folder: Str, links: [Link], top_cells: Size) waits -> St
   claim before grants.Readable.list_names(grant, _) { is_grant_for(grant, folder) }
   claim before grants.Readable.read(grant, file) {
     is_grant_for(grant, folder) and names_a_map(file)
+  }
+
+  // A grant looks its path up again for each use. So it has to lead to one and the same folder from
+  // before the listing until after the last read.
+  claim before grants.Readable.list_names(_, _) { grants.Readable.stat returned some(_) }
+  claim if succeeds {
+    not was_replaced()
+      and after grants.Readable.read(_, _) returned _ { grants.Readable.stat returned some(_) }
   }
 
   claim if succeeds { result.is_in_time_order() and result.has_every_sample(links) }

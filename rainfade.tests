@@ -198,3 +198,23 @@ test "a folder that's replaced once it's listed fails the call" {
     )
   }
 }
+
+test "whenever and however the folder is replaced, a series is from one storm" {
+  save_three_maps()
+  save_other_storm()
+  point_latest_at("maps")
+  is_link_moved = each(true, false)
+
+  simulate(only: [:slow], () => {
+    _ = tasks.all(
+      () => {
+        storm = analyze_storm("latest", [short_link()], 3) catch _ { return }
+        expect outline(storm.series[0]) is ["1 dB", "2 dB", "3 dB"] | ["50 dB", "50 dB", "50 dB"]
+      },
+      () => {
+        _ = tasks.sleep(1ms * Sim.below(100))
+        if is_link_moved { point_latest_at("other") } else { _ = io.swap("maps", "other") }
+      },
+    )
+  })
+}
