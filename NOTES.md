@@ -12,7 +12,7 @@
 4. A link whose endpoints coincide crosses one cell, with zero length and zero attenuation.
 5. A link that leaves the grid, or crosses a missing cell, is flagged and never given a number.
 6. Every map in the folder is reported once, in time order, or else the call fails. A canceled call never returns part of a storm.
-7. No file is read outside the folder that the caller granted.
+7. No file is read outside the folder that the caller granted. A series never mixes the maps of two folders.
 
 ## Other rules
 - The grid's border counts as on the grid. A link that's partly off it gets no partial figure, and is flagged as off the grid even if it also crosses a missing cell or has no length.

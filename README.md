@@ -50,6 +50,7 @@ async fn print_fades() -> Result<(), Box<dyn std::error::Error>> {
 - `analyze_storm(folder, links, top_cells)` returns a summary of each map, in time order, and a series for each link. It runs on any executor, or on `stet::block_on`. It holds its thread while it works on a map, and yields between maps.
 - A reading is `Measured`, with up to `top_cells` cells, or it's a flag: `OffGrid`, `MissingCells` with those cells, or `Overflow` if the sum is too large for a float. A map's summary also counts its missing cells.
 - A map that's unreadable or malformed fails the whole call, with a `Problem` that names the file, and the line if it's malformed. A canceled call fails with `Canceled`, or returns the whole storm if the cancel came too late.
+- If the path comes to lead to another folder during the call, as when a `latest` link is moved, the call fails with `FolderReplaced`. Call it again.
 - `trace_path(grid, from, to)` returns the cells of one path and its length in each, without reading any file.
 - Places are in kilometres, on the same plane as the maps' origins. They're rounded to a micrometre for tracing, so a path that's written in decimals as passing through a corner really does. For that they have to be within 1,000,000 km of zero. A link's frequency, `k` and `alpha` have to be finite and more than 0. A call that breaks those rules is rejected.
 
@@ -92,10 +93,11 @@ The proofs are about calls that return, and they don't rule out running out of m
 **Proved of a storm:**
 - The folder is listed once, and each map in that list is reported exactly once, in time order, or else the call fails. A map that's added after the listing isn't seen.
 - Each link has one sample for each map. It has that map's time, and the link's reading on what was read from that map's file.
-- The call looks for a cancel before each map, and fails as `Canceled` exactly when it sees one. Otherwise it fails exactly when the folder can't be listed, or a map can't be read or parsed.
+- The call looks for a cancel before each map, and fails as `Canceled` exactly when it sees one. Otherwise it fails exactly when the folder can't be found or listed, or is seen to be replaced, or a map can't be read or parsed.
 - The grant that it reads through is for the caller's folder, and it only opens maps.
+- It checks that the path still leads to the same folder, once for each map and again at the end, and fails if it doesn't. A folder that's swapped out and back between two checks isn't noticed.
 
-**Checked by the compiler:** the library only lists and reads files, and only through a grant.
+**Checked by the compiler:** the library only looks at, lists and reads files, and only through a grant.
 
 **Checked at run time:** the grant refuses a file outside the folder, even by way of a symbolic link. That's tested on a real disk too. Indexes and integer sums that aren't proved safe are checked as they run, and a bad one would abort the call.
 

@@ -1,6 +1,7 @@
 // Works out how much microwave links faded during a storm, from a folder of rain maps.
 
 import grants
+import io
 import system { FsError }
 import tasks
 
@@ -85,6 +86,8 @@ pub type Problem =
   | unreadable_map(file: Text, reason: FsError)
   | bad_map(file: Text, line: Int, expected: Expected)
   | canceled
+  // The caller's path came to lead to another folder during the call.
+  | folder_replaced
 
 Problem is Shown {
   fn text(self) -> Text {
@@ -93,6 +96,7 @@ Problem is Shown {
       :unreadable_map(file, reason) => "can't read {file}: {reason}"
       :bad_map(file, line, expected) => "{file}, line {line}: expected {expected.description}"
       :canceled => "the analysis was canceled"
+      :folder_replaced => "the folder of maps was replaced during the analysis"
     }
   }
 }
@@ -116,10 +120,15 @@ spec fn TracedMap.is_traced_on(self, map: RainMap, links: [Link], top_cells: Siz
 // each attenuation. Nothing outside that folder is read. It fails if any map can't be read, since
 // a gap in the series could hide the worst of the storm.
 export fn analyze_storm(folder: Str, links: [Link], top_cells: Size) waits -> Storm fails Problem {
-  // Files are only listed and read, and only through a grant.
-  claim never uses files except [grants.Readable.list_names, grants.Readable.read]
+  // Files are only looked at, listed and read, and only through a grant.
+  claim never uses files except [
+    grants.Readable.stat,
+    grants.Readable.list_names,
+    grants.Readable.read,
+  ]
 
   // That grant is for the caller's folder, and only its maps are opened.
+  claim before grants.Readable.stat(grant, place) { is_grant_for(grant, folder) and place == "." }
   claim before grants.Readable.list_names(grant, _) { is_grant_for(grant, folder) }
   claim before grants.Readable.read(grant, file) {
     is_grant_for(grant, folder) and names_a_map(file)
@@ -128,6 +137,10 @@ export fn analyze_storm(folder: Str, links: [Link], top_cells: Size) waits -> St
   // A grant looks its path up again for each use. So it has to lead to one and the same folder from
   // before the listing until after the last read.
   claim before grants.Readable.list_names(_, _) { grants.Readable.stat returned some(_) }
+  claim before grants.Readable.read(_, _) {
+    not was_replaced() and grants.Readable.stat.calls.size > grants.Readable.read.calls.size + 1
+  }
+
   claim if succeeds {
     not was_replaced()
       and after grants.Readable.read(_, _) returned _ { grants.Readable.stat returned some(_) }
@@ -136,7 +149,7 @@ export fn analyze_storm(folder: Str, links: [Link], top_cells: Size) waits -> St
   claim if succeeds { result.is_in_time_order() and result.has_every_sample(links) }
 
   // The folder is listed once, and every map in that list is reported.
-  claim grants.Readable.list_names.calls.size == 1
+  claim grants.Readable.list_names.calls.size <= 1
   claim if succeeds { result.has_every_listed_map() }
   claim if succeeds { result.is_true_to_files(top_cells) }
 
@@ -144,8 +157,12 @@ export fn analyze_storm(folder: Str, links: [Link], top_cells: Size) waits -> St
   // cause.
   claim before grants.Readable.read(_, _) { must_stop.calls.size > grants.Readable.read.calls.size }
   claim (fails :canceled) == (must_stop returned true)
+  claim (fails :folder_replaced) == was_replaced()
   claim fails
     == (must_stop returned true
+      or grants.Readable.stat failed _
+      or grants.Readable.stat returned none
+      or was_replaced()
       or grants.Readable.list_names failed _
       or grants.Readable.read failed _
       or rain_map.parse failed _)
@@ -159,6 +176,7 @@ fn analyze_granted(folder: grants.Readable, links: [Link], top_cells: Size) -> S
   claim if succeeds { result.has_every_listed_map() }
   claim if succeeds { result.is_true_to_files(top_cells) }
 
+  granted = look_up(folder)
   names = folder.list_names(".") catch e { fail unless_canceled(:unreadable_folder(e.reason)) }
   files = names.filter(name => is_map_name(name))
 
@@ -169,10 +187,22 @@ fn analyze_granted(folder: grants.Readable, links: [Link], top_cells: Size) -> S
     invariant must_stop.calls.size >= grants.Readable.read.calls.size
 
     if must_stop() { fail Problem.canceled }
+    check_still_leads_to(folder, granted)
     traced.push(trace_map(file, read_map(folder, file), links, top_cells))
   }
 
+  check_still_leads_to(folder, granted)
   in_time_order(traced, links)
+}
+
+// Returns the folder that the grant leads to now.
+fn look_up(folder: grants.Readable) -> io.Stat fails Problem {
+  found = folder.stat(".") catch e { fail unless_canceled(:unreadable_folder(e.reason)) }
+  found else fail Problem.unreadable_folder(:missing)
+}
+
+fn check_still_leads_to(folder: grants.Readable, granted: io.Stat) fails Problem {
+  if not look_up(folder).is_same_file(granted) { fail Problem.folder_replaced }
 }
 
 // Hidden files are passed over, such as the `._x.rain` that a Mac leaves beside `x.rain`.

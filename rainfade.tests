@@ -190,7 +190,9 @@ test "a folder that's replaced once it's listed fails the call" {
 
   with Fs = SlowListing {} {
     _ = tasks.all(
-      () => { expect analyze_storm("latest", [short_link()], 3) fails _ },
+      () => {
+        expect analyze_storm("latest", [short_link()], 3) fails :folder_replaced
+      },
       () => {
         _ = tasks.sleep(1ms)
         point_latest_at("other")
@@ -208,7 +210,11 @@ test "whenever and however the folder is replaced, a series is from one storm" {
   simulate(only: [:slow], () => {
     _ = tasks.all(
       () => {
-        storm = analyze_storm("latest", [short_link()], 3) catch _ { return }
+        storm = analyze_storm("latest", [short_link()], 3) catch problem {
+          expect problem is :folder_replaced
+          return
+        }
+
         expect outline(storm.series[0]) is ["1 dB", "2 dB", "3 dB"] | ["50 dB", "50 dB", "50 dB"]
       },
       () => {

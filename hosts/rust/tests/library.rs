@@ -5,6 +5,7 @@ use std::future::Future;
 use std::os::unix::ffi::OsStrExt;
 use std::os::unix::fs::symlink;
 use std::path::{Path, PathBuf};
+use std::pin::Pin;
 use std::sync::Arc;
 use std::task::{Context, Wake};
 use std::{fs, process, thread};
@@ -133,23 +134,45 @@ fn calls_at_the_same_time_each_read_their_own_folder() {
     });
 }
 
-#[test]
-fn a_call_yields_between_maps_and_can_be_dropped_there() {
+/// Returns a folder whose five maps are large enough for a call to yield between them.
+fn slow_folder(test: &str, rate: f64) -> PathBuf {
+    let folder = new_folder(test);
+    for minute in 0..5 {
+        write_map(folder.join(format!("{minute}.rain")), minute, 1000, rate);
+    }
+    folder
+}
+
+/// Runs a call until it first yields.
+fn begin<F: Future>(call: F) -> Pin<Box<F>> {
     struct Idle;
     impl Wake for Idle {
         fn wake(self: Arc<Self>) {}
     }
 
-    let folder = new_folder("dropped");
-    for minute in 0..5 {
-        write_map(folder.join(format!("{minute}.rain")), minute, 1000, 2.5);
-    }
-    let links = [unit_link()];
-    let mut call = Box::pin(analyze_storm(folder.to_str().unwrap(), &links, 3));
+    let mut call = Box::pin(call);
     assert!(call.as_mut().poll(&mut Context::from_waker(&Arc::new(Idle).into())).is_pending());
-    drop(call);
+    call
+}
+
+#[test]
+fn a_call_yields_between_maps_and_can_be_dropped_there() {
+    let (folder, links) = (slow_folder("dropped", 2.5), [unit_link()]);
+    drop(begin(analyze_storm(folder.to_str().unwrap(), &links, 3)));
 
     assert_eq!(decibels(&analyze(&folder, &links).unwrap().series[0]), [2.5; 5]);
+}
+
+#[test]
+fn a_call_fails_if_the_link_to_its_folder_is_moved() {
+    let (folder, links) = (slow_folder("moved", 1.0), [unit_link()]);
+    let latest = folder.with_file_name("latest");
+    symlink(&folder, &latest).unwrap();
+
+    let call = begin(analyze_storm(latest.to_str().unwrap(), &links, 3));
+    fs::remove_file(&latest).unwrap();
+    symlink(slow_folder("moved_to", 50.0), &latest).unwrap();
+    assert!(matches!(block_on(call), Err(Error::Failed(Problem::FolderReplaced))));
 }
 
 #[test]
