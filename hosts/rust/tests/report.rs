@@ -1,8 +1,12 @@
 //! Runs the built command.
 
+use std::ffi::OsStr;
+use std::fs;
+use std::os::unix::ffi::OsStrExt;
+use std::path::Path;
 use std::process::{Command, Output};
 
-fn report(args: &[&str]) -> Output {
+fn report(args: &[impl AsRef<OsStr>]) -> Output {
     let project = concat!(env!("CARGO_MANIFEST_DIR"), "/../..");
     let mut command = Command::new(env!("CARGO_BIN_EXE_storm-report"));
     command.args(args).current_dir(project).output().unwrap()
@@ -37,4 +41,17 @@ fn mistakes_are_explained() {
         refusal(&["examples/storm", "examples/storm/1200.rain"]),
         failure("examples/storm/1200.rain: line 1: expected NAME X1 Y1 X2 Y2 GHZ K ALPHA")
     );
+}
+
+#[test]
+fn a_path_that_is_not_utf8_is_read_or_explained() {
+    let links = Path::new(env!("CARGO_TARGET_TMPDIR")).join(OsStr::from_bytes(b"z\xfcrich.txt"));
+    fs::write(&links, include_str!("../../../examples/links.txt")).unwrap();
+    let output = report(&[Path::new("examples/storm"), &links]);
+    assert_eq!(String::from_utf8(output.stdout).unwrap(), include_str!("example_report.txt"));
+
+    // The library takes its folder as text, so this one can only be refused.
+    let output = report(&[OsStr::from_bytes(b"z\xfcrich"), links.as_os_str()]);
+    assert_eq!(output.status.code(), Some(1));
+    assert_eq!(output.stderr, "storm-report: z\u{fffd}rich: the path isn't UTF-8\n".as_bytes());
 }
