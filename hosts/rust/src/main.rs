@@ -2,6 +2,7 @@
 
 use std::error::Error;
 use std::io::{self, BufWriter, Write};
+use std::path::{Path, PathBuf};
 use std::process::ExitCode;
 use std::{env, fs};
 use stet_rainfade::{analyze_storm, stet, Cell, Link, Point, Reading, Storm};
@@ -9,7 +10,7 @@ use stet_rainfade::{analyze_storm, stet, Cell, Link, Point, Reading, Storm};
 const TOP_CELLS: usize = 3;
 
 fn main() -> ExitCode {
-    let args: Vec<String> = env::args().skip(1).collect();
+    let args: Vec<PathBuf> = env::args_os().skip(1).map(PathBuf::from).collect();
     let [folder, links_file] = args.as_slice() else {
         eprintln!("usage: storm-report MAP_FOLDER LINKS_FILE");
         return ExitCode::from(2);
@@ -23,8 +24,11 @@ fn main() -> ExitCode {
     }
 }
 
-fn run(folder: &str, links_file: &str) -> Result<(), Box<dyn Error>> {
-    let links = read_links(links_file).map_err(|error| format!("{links_file}: {error}"))?;
+fn run(folder: &Path, links_file: &Path) -> Result<(), Box<dyn Error>> {
+    let folder =
+        folder.to_str().ok_or_else(|| format!("{}: the path isn't UTF-8", folder.display()))?;
+    let links =
+        read_links(links_file).map_err(|error| format!("{}: {error}", links_file.display()))?;
 
     // A program that has an executor would `.await` this instead.
     let storm = stet::block_on(analyze_storm(folder, &links, TOP_CELLS))?;
@@ -38,7 +42,7 @@ fn run(folder: &str, links_file: &str) -> Result<(), Box<dyn Error>> {
 }
 
 /// Reads a link from each line that isn't blank or a `#` comment.
-fn read_links(file: &str) -> Result<Vec<Link>, Box<dyn Error>> {
+fn read_links(file: &Path) -> Result<Vec<Link>, Box<dyn Error>> {
     let mut links = Vec::new();
     for (index, line) in fs::read_to_string(file)?.lines().enumerate() {
         if line.trim().is_empty() || line.trim_start().starts_with('#') {
