@@ -84,6 +84,12 @@ test "cells that are only touched at a corner add nothing, and may be missing" {
   expect fade.attenuation_db.is_near(3.0 * 2.0.sqrt(), 1e-12)
 }
 
+test "a corner is found though the link's ends aren't whole micrometres" {
+  // Floats hold these ends exactly, and the link runs exactly through the corner at (2, 1).
+  subject = link((0.0, 0.0), (2.001953125, 1.0009765625))
+  expect fade_of(subject, ["1 1 NA", "NA NA 1"]).top_cells.size == 3
+}
+
 test "a link that crosses missing cells is flagged with them" {
   expect read(link((2.5, 0.5), (0.5, 0.5)), ["NA 1 NA NA"])
     == :missing_cells([Cell { column: 2, row: 0 }, Cell { column: 0, row: 0 }])
