@@ -149,3 +149,38 @@ test "a path on any grid agrees with clipping" (
   cell_km = (F64(cell_metres) + 1.0) / 1000.0
   expect_as_model(Grid { origin, cell_km, columns: model_cells, rows: model_cells }, from, to)
 }
+
+type Line = Int where 1 <= it <= 2000
+type Degrees = Int where 1 <= it <= 89
+
+// The path reaches from a tenth of a cell to nearly three cells on each side of the corner.
+test "a path that's aimed through a corner steps diagonally there" (
+  metres: (i32, i32),
+  cell_metres: u16,
+  lines: (Line, Line),
+  degrees: Degrees,
+  is_rising: Bool,
+  is_eastward: Bool,
+  reach: (u8, u8),
+) {
+  origin = at(F64(metres.0), F64(metres.1)) / 7000.0
+  cell_km = (F64(cell_metres) + 1.0) / 1000.0
+  grid = Grid { origin, cell_km, columns: 3000, rows: 3000 }
+  (column, row) = (lines.0 + 2, lines.1 + 2)
+  corner = origin + at(F64(column), F64(row)) * cell_km
+
+  angle = F64(degrees).to_radians()
+  heading = at(
+    if is_eastward { angle.cos() } else { -angle.cos() },
+    if is_rising { angle.sin() } else { -angle.sin() },
+  )
+
+  from = corner - heading * (cell_km * (0.1 + F64(reach.0) / 100.0))
+  to = corner + heading * (cell_km * (0.1 + F64(reach.1) / 100.0))
+
+  columns = if is_eastward { (column - 1, column) } else { (column, column - 1) }
+  rows = if is_rising { (row - 1, row) } else { (row, row - 1) }
+  around = cells_of(crossings(grid, from, to))
+    .filter(cell => column - 1 <= cell.0 <= column and row - 1 <= cell.1 <= row)
+  expect around == [(columns.0, rows.0), (columns.1, rows.1)]
+}
