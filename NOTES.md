@@ -8,7 +8,7 @@
 ## Rules that must always hold
 1. A link's cells are listed in order along its path. Each appears once, and shares an edge or a corner with the one before it.
 2. No length is negative, and a link's lengths add up to its own length, to within a millimetre. That's their true sum, before any rounding by whoever adds them.
-3. A cell is only credited with path that lies inside it. So a path through a corner steps diagonally, and the two cells that it only touches get nothing.
+3. A cell is only credited with path that lies inside it, or by a corner within 2 micrometres of it. A path through a corner steps diagonally, and the two cells that it only touches get nothing.
 4. A link whose endpoints coincide crosses one cell, with zero length and zero attenuation.
 5. A link that leaves the grid, or crosses a missing cell, is flagged and never given a number.
 6. Every map in the folder is reported once, in time order, or else the call fails. A canceled call never returns part of a storm.
@@ -17,6 +17,7 @@
 ## Other rules
 - The grid's border counts as on the grid. A link that's partly off it gets no partial figure, and is flagged as off the grid even if it also crosses a missing cell or has no length.
 - A path that runs along a grid line belongs to the cells on the side of higher x or y, or on the far border to the last column or row. So does a link with no length that sits on a line.
+- A path that runs almost along a grid line is within 2 micrometres of several corners. It steps at the one that's nearest to where it crosses the line, or at none if that's midway between two.
 - A cell that only touches an end of the path isn't listed.
 - A missing cell doesn't flag a link that has no length in it, such as one whose ends coincide.
 - A map's origin and cell size are rounded to a micrometre too, so a cell can't be smaller than that. With a size such as a third of a kilometre, the grid's lines drift by up to half a micrometre a cell.

@@ -5,7 +5,7 @@ part grid_spec, grid_proof, place_proof
 import ./walk { Axis, Distance, Stretch }
 
 // Places are rounded to whole micrometres before a path is traced. That undoes the error in a
-// float such as 0.1, so a path that's written as passing through a corner really does.
+// float such as 0.1, so an end that's written as being on a grid line really is.
 const micrometres_per_km = 1e9
 
 // The largest coordinate or cell size. Beyond it, a float is too coarse to name each micrometre.

@@ -25,10 +25,10 @@ test "a corner is found though no float can name it" {
     == [(0, 0), (1, 1), (2, 2)]
 }
 
-test "a path that misses a corner by a micrometre crosses the cell beside it" {
-  path = crossings(small, at(0.5, 0.5), at(1.5, 1.499999999))
+test "a path that misses a corner by 3 micrometres crosses the cell beside it" {
+  path = crossings(small, at(0.5, 0.5), at(1.5, 1.499999994))
   expect cells_of(path) == [(0, 0), (1, 0), (1, 1)]
-  expect 0.0 < path[1].length_km < 1e-9
+  expect 4e-9 < path[1].length_km < 5e-9
 }
 
 test "a path whose ends coincide crosses one cell, with no length" {

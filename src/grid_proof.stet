@@ -116,10 +116,11 @@ spec fn is_share_of(share: Share, stretch: Stretch, full: Int) -> Bool {
 }
 
 proof fn stretch_is_share(stretch: Stretch, x: Axis, y: Axis, across: Course, up: Course) {
-  require is_course_of(across, x), is_course_of(up, y), walk.fills_its_cell(stretch, x, y)
+  require is_course_of(across, x), is_course_of(up, y), x.cell_size == y.cell_size
+  require walk.fills_its_cell(stretch, x, y)
 
   claim is_share_of(
-    overlap(across.share_of(stretch.column), up.share_of(stretch.row)),
+    overlap(across.share_of(stretch.column), up.share_of(stretch.row), x.cell_size),
     stretch,
     walk.full_progress(x, y),
   )

@@ -90,15 +90,43 @@ spec fn Course.share_of(self, cell: Int) -> Share {
 
 // The part of the path that's in a cell is where it's in both the cell's column and its row.
 spec fn Grid.share_of(self, cell: Cell, from: Point, to: Point) -> Share {
-  overlap(@x_course(from, to).share_of(cell.column), @y_course(from, to).share_of(cell.row))
+  overlap(
+    @x_course(from, to).share_of(cell.column),
+    @y_course(from, to).share_of(cell.row),
+    rounded(@cell_km),
+  )
 }
 
-spec fn overlap(a: Share, b: Share) -> Share {
-  Share {
-    enter: max(a.enter * b.full, b.enter * a.full),
-    leave: min(a.leave * b.full, b.leave * a.full),
+// An end of it that's by a corner is moved to that corner.
+spec fn overlap(a: Share, b: Share, cell_size: Int) -> Share {
+  (enter_a, enter_b) = (a.enter * b.full, b.enter * a.full)
+  (leave_a, leave_b) = (a.leave * b.full, b.leave * a.full)
+  exact = Share {
+    enter: max(enter_a, enter_b),
+    leave: min(leave_a, leave_b),
     full: a.full * b.full,
   }
+
+  if exact.enter >= exact.leave { return exact }
+
+  Share {
+    enter: corner(enter_a, enter_b, a.full, b.full, cell_size) else exact.enter,
+    leave: corner(leave_a, leave_b, a.full, b.full, cell_size) else exact.leave,
+    full: exact.full,
+  }
+}
+
+// A path goes through a corner if, where it crosses one of the corner's lines more squarely, it's
+// within 2 micrometres of the other, and crosses that less than half a cell away. It crosses them
+// at `a` and `b`, on a scale up to the product of how far it goes along the two axes.
+spec fn corner(a: Int, b: Int, span_a: Int, span_b: Int, cell_size: Int) -> Int? {
+  is_by_corner = 0 < min(a, b)
+    and max(a, b) < span_a * span_b
+    and (a - b).abs() <= 2 * max(span_a, span_b)
+    and 2 * (a - b).abs() < cell_size * span_b
+    and 2 * (a - b).abs() < cell_size * span_a
+
+  if not is_by_corner { none } else if span_a >= span_b { a } else { b }
 }
 
 // Whether these cells' shares make up the whole path, in order, with no gap or overlap. None is

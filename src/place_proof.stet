@@ -38,15 +38,52 @@ proof fn place_is_in_cell(
   offset_rounds_closely(from.x, to.x)
   offset_rounds_closely(from.y, to.y)
   prove 1 <= x.full <= 1 << 51 and 1 <= y.full <= 1 << 51
-  prove x.enter < x.leave and y.enter < y.leave
-  fraction_is_between(x.enter, x.leave, x.full, y.full, progress, share.full)
-  fraction_is_between(y.enter, y.leave, y.full, x.full, progress, share.full)
+  overlap_is_by_both(x, y, rounded(grid.cell_km))
+  fraction_is_by(x.enter, x.leave, x.full, y.full, progress, share.full)
+  fraction_is_by(y.enter, y.leave, y.full, x.full, progress, share.full)
   part = fraction(progress, share.full)
   is_in_band(across, cell.column, from.x, to.x, grid.origin.x, grid.cell_km, part, place.x)
   is_in_band(up, cell.row, from.y, to.y, grid.origin.y, grid.cell_km, part, place.y)
 }
 
+// A step through a corner takes a cell's share at most 2 beyond its column's or its row's.
+proof fn overlap_is_by_both(a: Share, b: Share, cell_size: Int) {
+  spec both = overlap(a, b, cell_size)
+
+  require 0 <= a.enter, a.leave <= a.full, 1 <= a.full, 0 <= b.enter, b.leave <= b.full, 1 <= b.full
+  require both.enter < both.leave
+
+  claim a.enter < a.leave and b.enter < b.leave and both.full == a.full * b.full
+  claim max(a.enter - 2, 0) * b.full <= both.enter
+    and both.leave <= min(a.leave + 2, a.full) * b.full
+  claim max(b.enter - 2, 0) * a.full <= both.enter
+    and both.leave <= min(b.leave + 2, b.full) * a.full
+}
+
 // `scale` is the other axis's span.
+proof fn fraction_is_by(low: Int, high: Int, span: Int, scale: Int, progress: Int, full: Int) {
+  spec wider = (max(low - 2, 0), min(high + 2, span))
+
+  require 0 <= low <= high <= span, 1 <= span <= 1 << 51, 1 <= scale <= 1 << 51
+  require wider.0 * scale <= progress <= wider.1 * scale, full == span * scale
+
+  claim 0.0 <= fraction(progress, full) <= 1.001
+  claim F64(low) - 15.0 <= F64(span) * fraction(progress, full) <= F64(high) + 15.0
+
+  fraction_is_between(wider.0, wider.1, span, scale, progress, full)
+  widens(low, high, wider.0, wider.1, F64(span) * fraction(progress, full))
+}
+
+proof fn widens(low: Int, high: Int, lower: Int, higher: Int, at: F64) {
+  require 0 <= low <= 1 << 51,
+    0 <= high <= 1 << 51,
+    low - 2 <= lower <= low,
+    high <= higher <= high + 2
+  require F64(lower) - 12.0 <= at <= F64(higher) + 12.0
+
+  claim F64(low) - 15.0 <= at <= F64(high) + 15.0
+}
+
 proof fn fraction_is_between(low: Int, high: Int, span: Int, scale: Int, progress: Int, full: Int) {
   require 0 <= low <= high <= span, 1 <= span <= 1 << 51, 1 <= scale <= 1 << 51
   require low * scale <= progress <= high * scale, full == span * scale
@@ -136,7 +173,7 @@ proof fn is_in_band(
   require course.end == rounded(to_km) - rounded(origin_km)
   require course.cell_size == rounded(cell_km)
   require 0 <= share.enter < share.leave <= share.full <= 1 << 51, 0.0 <= part <= 1.001
-  require F64(share.enter) - 12.0 <= F64(share.full) * part <= F64(share.leave) + 12.0
+  require F64(share.enter) - 15.0 <= F64(share.full) * part <= F64(share.leave) + 15.0
   require km == from_km + (to_km - from_km) * part
 
   claim is_about_between(km - origin_km, cell, cell + 1, cell_km)
@@ -179,19 +216,19 @@ proof fn stays_in_band(
   spec span = max((end - start).abs(), 1)
 
   require start.abs() <= 1 << 51, span <= 1 << 51, 0 <= low <= high <= 1 << 52, 0.0 <= part <= 1.001
-  require 0 <= enter <= leave <= span, F64(enter) - 12.0 <= F64(span) * part <= F64(leave) + 12.0
+  require 0 <= enter <= leave <= span, F64(enter) - 15.0 <= F64(span) * part <= F64(leave) + 15.0
   require if start < end { low <= start + enter and start + leave <= high }
   require if end < start { low <= start - leave and start - enter <= high }
   require if start == end { low <= start <= high }
 
-  claim F64(low) - 18.0 <= F64(start) + F64(end - start) * part <= F64(high) + 18.0
+  claim F64(low) - 21.0 <= F64(start) + F64(end - start) * part <= F64(high) + 21.0
 
   moved = F64(end - start) * part
   if start < end {
-    prove F64(enter) - 12.0 <= moved <= F64(leave) + 12.0
+    prove F64(enter) - 15.0 <= moved <= F64(leave) + 15.0
   } else if end < start {
     prove (moved + F64(span) * part).abs() <= 1.5
-    prove F64(enter) - 15.0 <= -moved <= F64(leave) + 15.0
+    prove F64(enter) - 18.0 <= -moved <= F64(leave) + 18.0
   } else {
     prove moved == 0.0
   }
@@ -202,7 +239,7 @@ proof fn is_past_line(km: F64, at: F64, line_offset: Int, line_at_km: F64, line:
     at.abs() <= 5e15,
     0 <= line <= line_offset <= 1 << 52,
     0.0 <= line_at_km <= 1e26
-  require (km * 1e9 - at).abs() <= 15.0, F64(line_offset) - 18.0 <= at
+  require (km * 1e9 - at).abs() <= 15.0, F64(line_offset) - 21.0 <= at
   require (F64(line_offset) - line_at_km * 1e9).abs() <= 3.0 + F64(line) * 1.1
 
   claim line_at_km - slack_km(line) <= km
@@ -213,7 +250,7 @@ proof fn is_short_of_line(km: F64, at: F64, line_offset: Int, line_at_km: F64, l
     at.abs() <= 5e15,
     0 <= line <= line_offset <= 1 << 52,
     0.0 <= line_at_km <= 1e26
-  require (km * 1e9 - at).abs() <= 15.0, at <= F64(line_offset) + 18.0
+  require (km * 1e9 - at).abs() <= 15.0, at <= F64(line_offset) + 21.0
   require (F64(line_offset) - line_at_km * 1e9).abs() <= 3.0 + F64(line) * 1.1
 
   claim km <= line_at_km + slack_km(line)

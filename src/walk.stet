@@ -1,10 +1,13 @@
-// Walks a straight path through a grid, in whole numbers. Nothing here is rounded, so a path that
-// meets a corner is never mistaken for one that just misses it.
+// Walks a straight path through a grid, in whole numbers. Nothing here is rounded, but the
+// path's ends have been, so a path that all but meets a corner is taken to go through it.
 
 part walk_proof
 
 // Whole units, measured from the grid's origin.
 pub type Distance = Int where 0 <= it <= 1 << 53
+
+// Rounding a path's ends can move it this many units from a corner that it really goes through.
+const corner_reach = 2
 
 // A path as it's seen along one axis of a grid, whose `cells` cells are each `cell_size` long. Both
 // of its ends are on the grid, which includes the border.
@@ -37,11 +40,10 @@ pub fn walk(x: Axis, y: Axis) -> List<Stretch> {
 
   claim every i in 1..result.size { touches(result[i - 1], result[i]) }
 
-  // No cell is credited with path that's outside it. As no stretch is empty, this leaves out the
-  // cells that the path only touches at a corner.
+  // No cell is credited with path that's more than 2 units outside it.
   claim every stretch in result { is_inside_its_cell(stretch, x, y) }
 
-  // Each stretch has all of the path that's in its cell.
+  // Each stretch has all of the path that's in its cell, apart from a step through a corner.
   claim every stretch in result { fills_its_cell(stretch, x, y) }
 
   // A path that doesn't move has one cell.
@@ -51,11 +53,8 @@ pub fn walk(x: Axis, y: Axis) -> List<Stretch> {
   var stretches = List<Stretch>(), column = x.first_cell(), row = y.first_cell(), enter: i128 = 0
   loop {
     invariant x.is_on_the_way(column) and y.is_on_the_way(row)
-    invariant x.entry_to(column) * y.span() <= enter < x.exit_from(column) * y.span()
-    invariant y.entry_to(row) * x.span() <= enter < y.exit_from(row) * x.span()
+    invariant has_entered(column, row, enter, x, y)
     invariant every stretch in stretches { is_behind(stretch, column, row, x, y) }
-    invariant enter
-      == max(max(x.entry_to(column), 0) * y.span(), max(y.entry_to(row), 0) * x.span())
 
     // What's claimed of each stretch holds from when it's pushed.
     invariant every stretch in stretches {
@@ -66,19 +65,36 @@ pub fn walk(x: Axis, y: Axis) -> List<Stretch> {
 
     leave_column = i128(x.exit_from(column)) * i128(y.span())
     leave_row = i128(y.exit_from(row)) * i128(x.span())
-    leave = min(leave_column, leave_row)
-    proof stays_in_cell(x, column, y.span(), enter)
-    proof stays_in_cell(x, column, y.span(), leave)
-    proof stays_in_cell(y, row, x.span(), enter)
-    proof stays_in_cell(y, row, x.span(), leave)
+    is_at_corner =
+      max(leave_column, leave_row) < full and meet_at_corner(leave_column, leave_row, x, y)
+
+    // At a corner, it's the line that the path crosses more squarely that says where it steps.
+    leave = if not is_at_corner {
+      min(leave_column, leave_row)
+    } else if x.span() >= y.span() {
+      leave_column
+    } else {
+      leave_row
+    }
+
+    proof goes_through_cell(Stretch { column, row, enter, leave }, x, y)
     stretches.push(Stretch { column, row, enter, leave })
     if leave == full { return stretches }
 
-    // At a corner both of these are true, which makes the step diagonal.
-    if leave == leave_column { column += x.step() }
-    if leave == leave_row { row += y.step() }
+    if is_at_corner or leave == leave_column { column += x.step() }
+    if is_at_corner or leave == leave_row { row += y.step() }
     enter = leave
   }
+}
+
+// Whether a path that crosses a column's line and a row's line at these two points of its progress
+// is within reach of the corner where they meet. Where it runs almost along a line it's within
+// reach of many, so only one that's less than half a cell away counts.
+fn meet_at_corner(at_column: i128, at_row: i128, x: Axis, y: Axis) -> Bool {
+  gap = (at_column - at_row).abs()
+  gap <= corner_reach * i128(max(x.span(), y.span()))
+    and 2 * gap < i128(x.cell_size) * i128(y.span())
+    and 2 * gap < i128(y.cell_size) * i128(x.span())
 }
 
 spec fn is_same_cell(a: Stretch, b: Stretch) -> Bool { a.column == b.column and a.row == b.row }
@@ -96,11 +112,11 @@ spec fn is_inside_its_cell(stretch: Stretch, x: Axis, y: Axis) -> Bool {
     and y.holds(stretch.row, stretch.leave, full)
 }
 
-// Whether the point that's `progress / full` of the way along the path is in this cell, or on its
-// border. Every term is multiplied by `full`, to keep it whole.
+// Whether the point that's `progress / full` of the way along the path is in this cell, or within 2
+// units of it. Every term is multiplied by `full`, to keep it whole.
 spec fn Axis.holds(self, cell: Int, progress: Int, full: Int) -> Bool {
   position = @start * full + (@end - @start) * progress
-  cell * @cell_size * full <= position <= (cell + 1) * @cell_size * full
+  (cell * @cell_size - 2) * full <= position <= ((cell + 1) * @cell_size + 2) * full
 }
 
 fn Axis.step(self) -> Int { (@end - @start).sign() }

@@ -13,9 +13,19 @@ test "a path through corners steps diagonally, whichever way it goes" {
   expect cells_between((0, 0), (40, 20)) == [(0, 0), (1, 0), (2, 1), (3, 1)]
 }
 
+test "a path within 2 units of a corner goes through it" {
+  expect cells_between((5, 5), (15, 11)) == [(0, 0), (1, 1)]
+  expect cells_between((5, 5), (11, 15)) == [(0, 0), (1, 1)]
+}
+
 test "a path that just misses a corner crosses the cell beside it" {
-  expect cells_between((5, 5), (15, 14)) == [(0, 0), (1, 0), (1, 1)]
-  expect cells_between((5, 5), (14, 15)) == [(0, 0), (0, 1), (1, 1)]
+  expect cells_between((5, 5), (19, 13)) == [(0, 0), (1, 0), (1, 1)]
+  expect cells_between((5, 5), (13, 19)) == [(0, 0), (0, 1), (1, 1)]
+}
+
+test "a path that runs almost along a line steps at the nearest corner" {
+  expect cells_between((0, 9), (40, 11)) == [(0, 0), (1, 0), (2, 1), (3, 1)]
+  expect cells_between((0, 9), (37, 11)) == [(0, 0), (1, 0), (2, 1), (3, 1)]
 }
 
 test "a cell that only touches an end of the path is left out" {

@@ -182,8 +182,9 @@ fn a_million_cells_add_up_to_the_length_of_their_path() {
     let path = trace_path(&grid, &grid.origin, &Point { x: 600.0, y: 599.999 }).unwrap().unwrap();
     let total: f64 = path.iter().map(|crossing| crossing.length_km).sum();
 
-    // The two spans have no common factor, so the path meets no corner on the way.
-    assert_eq!(path.len(), 600_000 + 599_999 - 1);
+    // The two spans have no common factor, so the path meets no corner on the way. But it passes
+    // the first and the last within 2 micrometres, and steps diagonally there.
+    assert_eq!(path.len(), 600_000 + 599_999 - 1 - 2);
     assert!((total - f64::hypot(600.0, 599.999)).abs() <= 1e-6);
     assert_eq!(LENGTH_TOLERANCE_KM, 1e-6);
 }
