@@ -184,3 +184,12 @@ test "a path that's aimed through a corner steps diagonally there" (
     .filter(cell => column - 1 <= cell.0 <= column and row - 1 <= cell.1 <= row)
   expect around == [(columns.0, rows.0), (columns.1, rows.1)]
 }
+
+test "grid lines stay in place when a cell isn't whole micrometres" {
+  thirds = Grid { origin: at(0.0, 0.0), cell_km: 1.0 / 3.0, columns: 900, rows: 900 }
+  expect crossings(thirds, at(0.0, 0.5), at(300.0, 0.5)).size == 900
+  expect crossings(thirds, at(0.0, 100.0), at(100.0, 0.0)).size == 300
+
+  two_thirds = Grid { ..thirds, cell_km: 2.0 / 3.0 }
+  expect cells_of(crossings(two_thirds, at(0.0, 2.0), at(1.0, 2.0))) == [(0, 3), (1, 3)]
+}
