@@ -150,24 +150,28 @@ test "a path on any grid agrees with clipping" (
   expect_as_model(Grid { origin, cell_km, columns: model_cells, rows: model_cells }, from, to)
 }
 
+// Few of these grids have an origin or a cell size that's whole micrometres.
+fn uneven_grid(place: (i32, i32), size: u16, cells: CellCount) -> Grid {
+  origin = at(F64(place.0), F64(place.1)) / 7000.0
+  Grid { origin, cell_km: (F64(size) + 1.0) / 777.0, columns: cells, rows: cells }
+}
+
 type Line = Int where 1 <= it <= 2000
 type Degrees = Int where 1 <= it <= 89
 
 // The path reaches from a tenth of a cell to nearly three cells on each side of the corner.
 test "a path that's aimed through a corner steps diagonally there" (
-  metres: (i32, i32),
-  cell_metres: u16,
+  place: (i32, i32),
+  size: u16,
   lines: (Line, Line),
   degrees: Degrees,
   is_rising: Bool,
   is_eastward: Bool,
   reach: (u8, u8),
 ) {
-  origin = at(F64(metres.0), F64(metres.1)) / 7000.0
-  cell_km = (F64(cell_metres) + 1.0) / 1000.0
-  grid = Grid { origin, cell_km, columns: 3000, rows: 3000 }
+  grid = uneven_grid(place, size, 3000)
   (column, row) = (lines.0 + 2, lines.1 + 2)
-  corner = origin + at(F64(column), F64(row)) * cell_km
+  corner = grid.origin + at(F64(column), F64(row)) * grid.cell_km
 
   angle = F64(degrees).to_radians()
   heading = at(
@@ -175,14 +179,31 @@ test "a path that's aimed through a corner steps diagonally there" (
     if is_rising { angle.sin() } else { -angle.sin() },
   )
 
-  from = corner - heading * (cell_km * (0.1 + F64(reach.0) / 100.0))
-  to = corner + heading * (cell_km * (0.1 + F64(reach.1) / 100.0))
+  from = corner - heading * (grid.cell_km * (0.1 + F64(reach.0) / 100.0))
+  to = corner + heading * (grid.cell_km * (0.1 + F64(reach.1) / 100.0))
 
   columns = if is_eastward { (column - 1, column) } else { (column, column - 1) }
   rows = if is_rising { (row - 1, row) } else { (row, row - 1) }
   around = cells_of(crossings(grid, from, to))
     .filter(cell => column - 1 <= cell.0 <= column and row - 1 <= cell.1 <= row)
   expect around == [(columns.0, rows.0), (columns.1, rows.1)]
+}
+
+test "a path along any grid line runs from border to border in the right cells" (
+  place: (i32, i32),
+  size: u16,
+  cells: Line,
+  drawn: Line,
+) {
+  grid = uneven_grid(place, size, cells)
+  line = each(0, drawn % cells, cells)
+  (across, width) = (F64(line) * grid.cell_km, F64(cells) * grid.cell_km)
+  beside = min(line, cells - 1)
+
+  row = crossings(grid, grid.origin + at(0.0, across), grid.origin + at(width, across))
+  expect cells_of(row) == List.filled_by(cells, i => (i, beside))
+  column = crossings(grid, grid.origin + at(across, 0.0), grid.origin + at(across, width))
+  expect cells_of(column) == List.filled_by(cells, i => (beside, i))
 }
 
 test "grid lines stay in place when a cell isn't whole micrometres" {

@@ -39,7 +39,7 @@ proof fn line_rounds_closely(line: Int, cell_km: CellSize) {
     (F64(offset) - line_km(line, cell_km) * 1e9).abs() <= 3.0 + F64(line) * 1.1
   }
 
-  claim if offset > 1 << 52 { line_km(line, cell_km) + slack_km(line) >= 4e6 }
+  claim if offset > 1 << 52 { line_km(line, cell_km) + slack_km() >= 4e6 }
 
   rounds_closely(cell_km)
   prove rounded(cell_km) >= 1
@@ -50,7 +50,7 @@ proof fn is_far(line: Int, size: Int, cell_km: CellSize) {
   require 0 <= line <= Int.max_value(), 1 <= size <= 1 << 50, line * size > 1 << 52
   require (F64(size) - cell_km * 1e9).abs() <= 1.0
 
-  claim line_km(line, cell_km) + slack_km(line) >= 4e6
+  claim line_km(line, cell_km) + slack_km() >= 4e6
 
   // The first line that's this far has a product that's small enough for a float.
   first = (1 << 52) / size + 1
@@ -99,7 +99,7 @@ proof fn is_before_line(km: F64, offset: Int, line_at_km: F64, line_offset: Int,
     0.0 <= line_at_km <= 1e26
   require (F64(offset) - km * 1e9).abs() <= 4.0
   require (F64(line_offset) - line_at_km * 1e9).abs() <= 3.0 + F64(line) * 1.1
-  require km <= line_at_km - slack_km(line)
+  require km <= line_at_km - slack_km()
 
   claim offset <= line_offset
 }

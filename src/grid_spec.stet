@@ -22,18 +22,17 @@ pub spec fn Grid.covers(self, place: Point) -> Bool {
 // Where a grid line really is, with nothing rounded, as a distance from the grid's origin.
 spec fn line_km(line: Int, cell_km: F64) -> F64 { F64(line) * cell_km }
 
-// The most that rounding may move a place against a grid line: 50 micrometres, and 2 more for each
-// cell before that line, since the cells' size is rounded too.
-spec fn slack_km(line: Int) -> F64 { 5e-8 + F64(line) * 2e-9 }
+// The most that rounding may move a place against any grid line, which is 50 micrometres.
+spec fn slack_km() -> F64 { 5e-8 }
 
-// Whether a distance from the origin is between two grid lines, or within their slack.
+// Whether a distance from the origin is between two grid lines, or within the slack.
 spec fn is_about_between(km: F64, low: Int, high: Int, cell_km: F64) -> Bool {
-  line_km(low, cell_km) - slack_km(low) <= km <= line_km(high, cell_km) + slack_km(high)
+  line_km(low, cell_km) - slack_km() <= km <= line_km(high, cell_km) + slack_km()
 }
 
-// Whether it's between them by more than their slack.
+// Whether it's between them by more than the slack.
 spec fn is_well_between(km: F64, low: Int, high: Int, cell_km: F64) -> Bool {
-  line_km(low, cell_km) + slack_km(low) <= km <= line_km(high, cell_km) - slack_km(high)
+  line_km(low, cell_km) + slack_km() <= km <= line_km(high, cell_km) - slack_km()
 }
 
 spec fn Grid.nearly_covers(self, place: Point) -> Bool {

@@ -242,7 +242,7 @@ proof fn is_past_line(km: F64, at: F64, line_offset: Int, line_at_km: F64, line:
   require (km * 1e9 - at).abs() <= 15.0, F64(line_offset) - 21.0 <= at
   require (F64(line_offset) - line_at_km * 1e9).abs() <= 3.0 + F64(line) * 1.1
 
-  claim line_at_km - slack_km(line) <= km
+  claim line_at_km - slack_km() <= km
 }
 
 proof fn is_short_of_line(km: F64, at: F64, line_offset: Int, line_at_km: F64, line: Int) {
@@ -253,7 +253,7 @@ proof fn is_short_of_line(km: F64, at: F64, line_offset: Int, line_at_km: F64, l
   require (km * 1e9 - at).abs() <= 15.0, at <= F64(line_offset) + 21.0
   require (F64(line_offset) - line_at_km * 1e9).abs() <= 3.0 + F64(line) * 1.1
 
-  claim km <= line_at_km + slack_km(line)
+  claim km <= line_at_km + slack_km()
 }
 
 proof fn interpolates_closely(
