@@ -20,7 +20,7 @@
 - A path that runs almost along a grid line is within 2 micrometres of several corners. It steps at the one that's nearest to where it crosses the line, or at none if that's midway between two.
 - A cell that only touches an end of the path isn't listed.
 - A missing cell doesn't flag a link that has no length in it, such as one whose ends coincide.
-- A map's origin and cell size are rounded to a micrometre too, so a cell can't be smaller than that. With a size such as a third of a kilometre, the grid's lines drift by up to half a micrometre a cell.
+- A grid's lines aren't rounded, whatever its origin and cell size. A size is taken as it's written, so three cells of 0.333333 km end a millimetre short of 1 km.
 - The top cells are listed for each sample, largest first. Ties are in the order of the path, and cells that added nothing are left out.
 - The maps are the files directly in the folder whose names end in `.rain`, in either case, and don't start with a dot. A folder with none gives empty series.
 - Time order comes from the headers, and not from the names. Maps with the same time are all kept, in the order of their names. Files are opened in the order of their names, so of several bad maps, the first by name is the one reported.

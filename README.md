@@ -52,7 +52,7 @@ async fn print_fades() -> Result<(), Box<dyn std::error::Error>> {
 - A map that's unreadable or malformed fails the whole call, with a `Problem` that names the file, and the line if it's malformed. A canceled call fails with `Canceled`, or returns the whole storm if the cancel came too late.
 - If the path comes to lead to another folder during the call, as when a `latest` link is moved, the call fails with `FolderReplaced`. Call it again.
 - `trace_path(grid, from, to)` returns the cells of one path and its length in each, without reading any file.
-- Places are in kilometres, on the same plane as the maps' origins. They're rounded to a micrometre for tracing, and have to be within 1,000,000 km of zero. A path that passes within 2 micrometres of a corner goes through it, so rounding doesn't make it miss. A link's frequency, `k` and `alpha` have to be finite and more than 0. A call that breaks those rules is rejected.
+- Places are in kilometres, on the same plane as the maps' origins. They're rounded to about a micrometre for tracing, and have to be within 1,000,000 km of zero. A path that passes within 2 micrometres of a corner goes through it, so rounding doesn't make it miss. A link's frequency, `k` and `alpha` have to be finite and more than 0. A call that breaks those rules is rejected.
 
 One map is in memory at a time, along with all the results. A day of 288 maps of 900 by 900 cells, with 4,000 links, took the example caller 10 seconds and 570 MB.
 
@@ -68,20 +68,20 @@ A map is a text file whose name ends in `.rain`.
     0 12 40 NA
     0 0 5 1
 
-- The five header lines come in that order. The origin is the grid's corner with the lowest x and y, cells are square, the dimensions are columns and then rows, and the time is in RFC 3339.
+- The five header lines come in that order. The origin is the grid's corner with the lowest x and y, cells are square and at least a millimetre wide, the dimensions are columns and then rows, and the time is in RFC 3339.
 - Each line after them is a row, starting with row 0, which has the lowest y. It has a rain rate in mm/h for each column, or `NA` for a missing cell. A negative rate is refused.
 - The file ends with a line break, which shows that its last number wasn't cut off.
 
 ## What's proved, and what's tested
 The proofs are about calls that return, and they don't rule out running out of memory.
 
-**Proved of a path,** on the caller's own grid and ends, with those rounded to the nearest micrometre:
+**Proved of a path,** on the caller's own grid, with its ends rounded to about a micrometre:
 - It's traced exactly when both of its ends are on the grid.
 - It has at least one cell. Each is on the grid, appears once, and shares an edge or a corner with the one before it.
 - A cell's share is exactly the part of the path that's inside it, except that a path within 2 micrometres of a corner steps diagonally there. The shares cover the path in order with no gap or overlap, and none is empty, so a cell that's only touched at a corner isn't listed.
 - No length is negative, and each is its cell's share of the path's length, to 15 digits. A crossing's entry and exit are the ends of that share.
 - A plain sum of the lengths is within `LENGTH_TOLERANCE_KM`, a millimetre, of the path's length, if that length in kilometres times the number of cells is at most 100 million. That allows 100,000 cells on a path of 1,000 km. Far beyond it the sum's own rounding can exceed a millimetre, so use a compensated sum there.
-- Against the grid as the caller gave it, with nothing rounded, each entry and exit is inside its cell, and a path is refused or traced on the right side of the border. Both are to within 50 micrometres, plus 2 for each cell from the origin.
+- Against the grid as the caller gave it, with nothing rounded, each entry and exit is inside its cell, and a path is refused or traced on the right side of the border. Both are to within 50 micrometres.
 
 **Proved of a link on a map:**
 - It's flagged as off the grid exactly when its path isn't traced. Otherwise it's flagged for missing cells exactly when it has some length in one, and those are the cells that are listed, in order.
@@ -102,7 +102,7 @@ The proofs are about calls that return, and they don't rule out running out of m
 **Checked at run time:** the grant refuses a file outside the folder, even by way of a symbolic link. That's tested on a real disk too. Indexes and integer sums that aren't proved safe are checked as they run, and a bad one would abort the call.
 
 **Only tested:**
-- That a path which goes through a corner before rounding steps diagonally there.
+- That rounding never takes a path away from a corner, a grid line or the border that it's exactly on.
 - That the lengths add up on a path beyond the limit above.
 - Turning a share's whole numbers into floats, which the claims do in the same way as the code. Each length is also compared with a slow model that clips the path to every cell.
 - The order of top cells that tie, and of maps that have the same time.

@@ -4,8 +4,9 @@ part grid_spec, grid_proof, place_proof
 
 import ./walk { Axis, Distance, Stretch }
 
-// Places are rounded to whole micrometres before a path is traced. That undoes the error in a
-// float such as 0.1, so an end that's written as being on a grid line really is.
+// A path is traced in whole ticks from the grid's origin. A tick is a micrometre, stretched just
+// enough for a cell to be a whole number of them, so every grid line stays where it is. Rounding to
+// one undoes the error in a float such as 0.1, so an end that's put on a grid line really is on it.
 const micrometres_per_km = 1e9
 
 // The largest coordinate or cell size. Beyond it, a float is too coarse to name each micrometre.
@@ -25,7 +26,8 @@ pub fn Point.length(self) -> F64 { (@x * @x + @y * @y).sqrt() }
 
 pub fn Point.is_in_range(self) -> Bool { @x.abs() <= max_km and @y.abs() <= max_km }
 
-pub type CellSize = F64 where 1e-9 <= it <= max_km
+// A cell is at least a millimetre, which keeps it far larger than the rounding.
+pub type CellSize = F64 where 1e-6 <= it <= max_km
 pub type CellCount = Int where it >= 1
 
 // A grid of square cells. `origin` is its corner with the lowest x and y.
@@ -97,8 +99,8 @@ export fn trace_path(grid: Grid, from: Point, to: Point) -> List<Crossing>? {
 
   proof covers_closely(grid, from)
   proof covers_closely(grid, to)
-  proof rounds_alike(from.x, to.x)
-  proof rounds_alike(from.y, to.y)
+  proof rounds_alike(from.x, to.x, grid.origin.x, grid.cell_km)
+  proof rounds_alike(from.y, to.y, grid.origin.y, grid.cell_km)
 
   // The grid is convex, so a path is on it if both of its ends are.
   x = try axis(from.x, to.x, grid.origin.x, grid.cell_km, grid.columns)
@@ -181,19 +183,31 @@ fn to_float(n: i128) -> F64 {
 
 // Returns none if either end is off the grid along this axis.
 fn axis(from_km: F64, to_km: F64, origin_km: F64, cell_km: CellSize, cells: CellCount) -> Axis? {
-  start = try Distance.of(micrometres(from_km) - micrometres(origin_km))
-  end = try Distance.of(micrometres(to_km) - micrometres(origin_km))
-  cell_size = micrometres(cell_km)
+  require from_km.abs() <= max_km, to_km.abs() <= max_km, origin_km.abs() <= max_km
+
+  spec course = Course {
+    start: ticks_to(from_km, origin_km, cell_km),
+    end: ticks_to(to_km, origin_km, cell_km),
+    cell_size: cell_ticks(cell_km),
+    cells,
+  }
+
+  claim (result is not none)
+    == (0 <= min(course.start, course.end)
+      and max(course.start, course.end) <= cells * course.cell_size)
+  claim if result is some(found) { is_course_of(course, found) }
+
+  proof offset_rounds_closely(from_km, origin_km, cell_km)
+  proof offset_rounds_closely(to_km, origin_km, cell_km)
+
+  cell_size = whole_ticks(cell_km * micrometres_per_km)
+  ticks_per_km = F64(cell_size) / cell_km
+  start = try Distance.of(whole_ticks((from_km - origin_km) * ticks_per_km))
+  end = try Distance.of(whole_ticks((to_km - origin_km) * ticks_per_km))
   if max(start, end) > i128(cells) * i128(cell_size) { return none }
   Axis { start, end, cell_size, cells }
 }
 
-fn micrometres(km: F64) -> Int {
-  require km.abs() <= max_km
-
-  claim result == rounded(km)
-  claim (F64(result) - km * 1e9).abs() <= 1.0
-  claim result.abs() <= 1 << 52
-
-  (km * micrometres_per_km).round().to_int() else panic("a coordinate in range fits in an Int")
+fn whole_ticks(ticks: F64) -> Int {
+  ticks.round().to_int() else panic("a distance between places in range fits in an Int")
 }

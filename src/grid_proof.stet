@@ -3,54 +3,93 @@
 part of grid
 
 // This needs saying because 0.0 and -0.0 are equal, but aren't the same float.
-proof fn rounds_alike(a: F64, b: F64) {
-  require a.abs() <= 1e6, b.abs() <= 1e6
+proof fn rounds_alike(a: F64, b: F64, origin_km: F64, cell_km: CellSize) {
+  require a.abs() <= 1e6, b.abs() <= 1e6, origin_km.abs() <= 1e6
 
-  claim if a == b { rounded(a) == rounded(b) }
+  claim if a == b {
+    ticks_to(a, origin_km, cell_km) == ticks_to(b, origin_km, cell_km)
+  }
+
+  tick_is_about_a_micrometre(cell_km)
+  if a == b {
+    prove a - origin_km == b - origin_km
+    prove (a - origin_km).abs() <= 2.01e6
+    scales_alike(a - origin_km, b - origin_km, tick_scale(cell_km))
+  }
 }
 
-proof fn rounds_closely(km: F64) {
-  require km.abs() <= 1e6
+proof fn scales_alike(a: F64, b: F64, scale: F64) {
+  require a.abs() <= 2.01e6, a == b, is_tick_scale(scale)
 
-  claim (F64(rounded(km)) - km * 1e9).abs() <= 1.0
-  claim rounded(km).abs() <= 1 << 50
+  claim rounded(a * scale) == rounded(b * scale)
+
+  if a == 0.0 {
+    prove a * scale == 0.0 and b * scale == 0.0
+    prove rounded(a * scale) == 0 and rounded(b * scale) == 0
+  } else {
+    prove identical(a, b)
+  }
+}
+
+spec fn is_tick_scale(scale: F64) -> Bool { 0.99e9 <= scale <= 1.01e9 }
+
+proof fn tick_is_about_a_micrometre(cell_km: CellSize) {
+  claim 1 <= cell_ticks(cell_km) <= 1 << 50
+  claim (F64(cell_ticks(cell_km)) - cell_km * 1e9).abs() <= 1.0
+  claim is_tick_scale(tick_scale(cell_km))
+}
+
+proof fn rounds_closely(ticks: F64) {
+  require ticks.abs() <= 2.1e15
+
+  claim (F64(rounded(ticks)) - ticks).abs() <= 1.0
+  claim rounded(ticks).abs() <= 1 << 51
 }
 
 // A place's distance from the origin.
-proof fn offset_rounds_closely(km: F64, origin_km: F64) {
+proof fn offset_rounds_closely(km: F64, origin_km: F64, cell_km: CellSize) {
   require km.abs() <= 1e6, origin_km.abs() <= 1e6
 
-  spec offset = rounded(km) - rounded(origin_km)
+  spec offset = ticks_to(km, origin_km, cell_km)
 
   claim offset.abs() <= 1 << 51
-  claim (F64(offset) - (km - origin_km) * 1e9).abs() <= 4.0
+  claim (F64(offset) - (km - origin_km) * tick_scale(cell_km)).abs() <= 1.0
 
-  rounds_closely(km)
-  rounds_closely(origin_km)
+  tick_is_about_a_micrometre(cell_km)
+  rounds_closely((km - origin_km) * tick_scale(cell_km))
 }
 
 // A grid line's distance from the origin. One that's farther than this is beyond every place.
 proof fn line_rounds_closely(line: Int, cell_km: CellSize) {
   require 0 <= line <= Int.max_value()
 
-  spec offset = line * rounded(cell_km)
+  spec offset = line * cell_ticks(cell_km)
 
   claim if offset <= 1 << 52 {
-    (F64(offset) - line_km(line, cell_km) * 1e9).abs() <= 3.0 + F64(line) * 1.1
+    (F64(offset) - line_km(line, cell_km) * tick_scale(cell_km)).abs() <= 6.0
   }
 
-  claim if offset > 1 << 52 { line_km(line, cell_km) + slack_km() >= 4e6 }
+  claim if offset > 1 << 52 { line_km(line, cell_km) >= 4e6 }
 
-  rounds_closely(cell_km)
-  prove rounded(cell_km) >= 1
-  if offset > 1 << 52 { is_far(line, rounded(cell_km), cell_km) }
+  tick_is_about_a_micrometre(cell_km)
+  if offset > 1 << 52 {
+    is_far(line, cell_ticks(cell_km), cell_km)
+  } else {
+    is_near(line, cell_ticks(cell_km), cell_km)
+  }
+}
+
+proof fn is_near(line: Int, size: Int, cell_km: CellSize) {
+  require 0 <= line, 1 <= size <= 1 << 50, line * size <= 1 << 52
+
+  claim (F64(line * size) - line_km(line, cell_km) * (F64(size) / cell_km)).abs() <= 6.0
 }
 
 proof fn is_far(line: Int, size: Int, cell_km: CellSize) {
   require 0 <= line <= Int.max_value(), 1 <= size <= 1 << 50, line * size > 1 << 52
   require (F64(size) - cell_km * 1e9).abs() <= 1.0
 
-  claim line_km(line, cell_km) + slack_km() >= 4e6
+  claim line_km(line, cell_km) >= 4e6
 
   // The first line that's this far has a product that's small enough for a float.
   first = (1 << 52) / size + 1
@@ -70,38 +109,34 @@ proof fn covers_closely(grid: Grid, place: Point) {
 proof fn spans_closely(km: F64, origin_km: F64, cell_km: CellSize, cells: CellCount) {
   require km.abs() <= 1e6, origin_km.abs() <= 1e6
 
-  spec is_on = 0 <= rounded(km) - rounded(origin_km) <= cells * rounded(cell_km)
+  spec offset = ticks_to(km, origin_km, cell_km)
+  spec width = cells * cell_ticks(cell_km)
 
-  claim if is_on { is_about_between(km - origin_km, 0, cells, cell_km) }
-  claim if is_well_between(km - origin_km, 0, cells, cell_km) { is_on }
+  claim if 0 <= offset <= width { is_about_between(km - origin_km, 0, cells, cell_km) }
+  claim if is_well_between(km - origin_km, 0, cells, cell_km) { 0 <= offset <= width }
 
-  offset_rounds_closely(km, origin_km)
+  tick_is_about_a_micrometre(cell_km)
+  offset_rounds_closely(km, origin_km, cell_km)
   line_rounds_closely(cells, cell_km)
-  if is_well_between(km - origin_km, 0, cells, cell_km) {
-    prove km - origin_km >= 9e-9
-    prove rounded(km) - rounded(origin_km) >= 0
-    if cells * rounded(cell_km) <= 1 << 52 {
-      is_before_line(
-        km - origin_km,
-        rounded(km) - rounded(origin_km),
-        line_km(cells, cell_km),
-        cells * rounded(cell_km),
-        cells,
-      )
-    }
+  keeps_its_side(km - origin_km, offset, line_km(0, cell_km), 0, tick_scale(cell_km))
+  if width <= 1 << 52 {
+    keeps_its_side(km - origin_km, offset, line_km(cells, cell_km), width, tick_scale(cell_km))
   }
 }
 
-proof fn is_before_line(km: F64, offset: Int, line_at_km: F64, line_offset: Int, line: Int) {
-  require km.abs() <= 2.1e6,
-    offset.abs() <= 1 << 51,
-    0 <= line <= line_offset <= 1 << 52,
-    0.0 <= line_at_km <= 1e26
-  require (F64(offset) - km * 1e9).abs() <= 4.0
-  require (F64(line_offset) - line_at_km * 1e9).abs() <= 3.0 + F64(line) * 1.1
-  require km <= line_at_km - slack_km()
+// Rounding only moves a place across a line that it's within the slack of.
+proof fn keeps_its_side(km: F64, offset: Int, line_at_km: F64, line_offset: Int, scale: F64) {
+  require km.abs() <= 2.1e6, offset.abs() <= 1 << 51, is_tick_scale(scale)
+  require 0 <= line_offset <= 1 << 52, 0.0 <= line_at_km <= 1e26
+  require (F64(offset) - km * scale).abs() <= 1.0
+  require (F64(line_offset) - line_at_km * scale).abs() <= 6.0
 
-  claim offset <= line_offset
+  claim if km <= line_at_km - slack_km() { offset <= line_offset }
+  claim if km >= line_at_km + slack_km() { offset >= line_offset }
+  claim if offset <= line_offset { km <= line_at_km + slack_km() }
+  claim if offset >= line_offset { km >= line_at_km - slack_km() }
+
+  prove line_at_km <= 5e6
 }
 
 spec fn is_course_of(course: Course, axis: Axis) -> Bool {

@@ -11,12 +11,21 @@ spec fn Cell.touches(self, other: Cell) -> Bool {
   (@column - other.column).abs() <= 1 and (@row - other.row).abs() <= 1
 }
 
-// The nearest whole number of micrometres.
-spec fn rounded(km: F64) -> Int { (km * 1e9).round().to_int() else 0 }
+spec fn rounded(ticks: F64) -> Int { ticks.round().to_int() else 0 }
+
+// A cell has as many ticks as the nearest whole number of micrometres.
+spec fn cell_ticks(cell_km: F64) -> Int { rounded(cell_km * 1e9) }
+
+spec fn tick_scale(cell_km: F64) -> F64 { F64(cell_ticks(cell_km)) / cell_km }
+
+// The nearest whole number of ticks from the grid's origin.
+spec fn ticks_to(km: F64, origin_km: F64, cell_km: F64) -> Int {
+  rounded((km - origin_km) * tick_scale(cell_km))
+}
 
 pub spec fn Grid.covers(self, place: Point) -> Bool {
-  0 <= rounded(place.x) - rounded(@origin.x) <= @columns * rounded(@cell_km)
-    and 0 <= rounded(place.y) - rounded(@origin.y) <= @rows * rounded(@cell_km)
+  0 <= ticks_to(place.x, @origin.x, @cell_km) <= @columns * cell_ticks(@cell_km)
+    and 0 <= ticks_to(place.y, @origin.y, @cell_km) <= @rows * cell_ticks(@cell_km)
 }
 
 // Where a grid line really is, with nothing rounded, as a distance from the grid's origin.
@@ -45,25 +54,23 @@ spec fn Grid.clearly_covers(self, place: Point) -> Bool {
     and is_well_between(place.y - @origin.y, 0, @rows, @cell_km)
 }
 
-// The path along one axis, in whole micrometres from the grid's origin.
+// The path along one axis, in whole ticks from the grid's origin.
 spec data Course { start: Int, end: Int, cell_size: Int, cells: Int }
 
 spec fn Grid.x_course(self, from: Point, to: Point) -> Course {
-  zero = rounded(@origin.x)
   Course {
-    start: rounded(from.x) - zero,
-    end: rounded(to.x) - zero,
-    cell_size: rounded(@cell_km),
+    start: ticks_to(from.x, @origin.x, @cell_km),
+    end: ticks_to(to.x, @origin.x, @cell_km),
+    cell_size: cell_ticks(@cell_km),
     cells: @columns,
   }
 }
 
 spec fn Grid.y_course(self, from: Point, to: Point) -> Course {
-  zero = rounded(@origin.y)
   Course {
-    start: rounded(from.y) - zero,
-    end: rounded(to.y) - zero,
-    cell_size: rounded(@cell_km),
+    start: ticks_to(from.y, @origin.y, @cell_km),
+    end: ticks_to(to.y, @origin.y, @cell_km),
+    cell_size: cell_ticks(@cell_km),
     cells: @rows,
   }
 }
@@ -92,7 +99,7 @@ spec fn Grid.share_of(self, cell: Cell, from: Point, to: Point) -> Share {
   overlap(
     @x_course(from, to).share_of(cell.column),
     @y_course(from, to).share_of(cell.row),
-    rounded(@cell_km),
+    cell_ticks(@cell_km),
   )
 }
 
@@ -116,7 +123,7 @@ spec fn overlap(a: Share, b: Share, cell_size: Int) -> Share {
 }
 
 // A path goes through a corner if, where it crosses one of the corner's lines more squarely, it's
-// within 2 micrometres of the other, and crosses that less than half a cell away. It crosses them
+// within 2 ticks of the other, and crosses that less than half a cell away. It crosses them
 // at `a` and `b`, on a scale up to the product of how far it goes along the two axes.
 spec fn corner(a: Int, b: Int, span_a: Int, span_b: Int, cell_size: Int) -> Int? {
   is_by_corner = 0 < min(a, b)

@@ -1,5 +1,5 @@
 // Shows that a crossing's entry and exit, which are worked out in floats, are inside its cell. The
-// bounds are in micrometres, unless they're on a number whose name ends in km.
+// bounds are in ticks, unless they're on a number whose name ends in km.
 
 part of grid
 
@@ -35,10 +35,11 @@ proof fn place_is_in_cell(
 
   (across, up) = (grid.x_course(from, to), grid.y_course(from, to))
   (x, y) = (across.share_of(cell.column), up.share_of(cell.row))
-  offset_rounds_closely(from.x, to.x)
-  offset_rounds_closely(from.y, to.y)
+  span_fits(from.x, to.x, grid.origin.x, grid.cell_km)
+  span_fits(from.y, to.y, grid.origin.y, grid.cell_km)
+  tick_is_about_a_micrometre(grid.cell_km)
   prove 1 <= x.full <= 1 << 51 and 1 <= y.full <= 1 << 51
-  overlap_is_by_both(x, y, rounded(grid.cell_km))
+  overlap_is_by_both(x, y, cell_ticks(grid.cell_km))
   fraction_is_by(x.enter, x.leave, x.full, y.full, progress, share.full)
   fraction_is_by(y.enter, y.leave, y.full, x.full, progress, share.full)
   part = fraction(progress, share.full)
@@ -169,26 +170,26 @@ proof fn is_in_band(
     to_km.abs() <= 1e6,
     origin_km.abs() <= 1e6,
     0 <= cell < Int.max_value()
-  require course.start == rounded(from_km) - rounded(origin_km)
-  require course.end == rounded(to_km) - rounded(origin_km)
-  require course.cell_size == rounded(cell_km)
+  require course.start == ticks_to(from_km, origin_km, cell_km)
+  require course.end == ticks_to(to_km, origin_km, cell_km)
+  require course.cell_size == cell_ticks(cell_km)
   require 0 <= share.enter < share.leave <= share.full <= 1 << 51, 0.0 <= part <= 1.001
   require F64(share.enter) - 15.0 <= F64(share.full) * part <= F64(share.leave) + 15.0
   require km == from_km + (to_km - from_km) * part
 
   claim is_about_between(km - origin_km, cell, cell + 1, cell_km)
 
-  offset_rounds_closely(from_km, origin_km)
-  offset_rounds_closely(to_km, origin_km)
-  rounds_closely(cell_km)
+  scale = tick_scale(cell_km)
+  offset_rounds_closely(from_km, origin_km, cell_km)
+  offset_rounds_closely(to_km, origin_km, cell_km)
+  tick_is_about_a_micrometre(cell_km)
   offset_fits_a_float(course.start)
   (low, high) = (cell * course.cell_size, (cell + 1) * course.cell_size)
   prove 0 <= low <= 1 << 51 and low <= high <= 1 << 52
   line_rounds_closely(cell, cell_km)
   line_rounds_closely(cell + 1, cell_km)
   at = F64(course.start) + F64(course.end - course.start) * part
-  offset_rounds_closely(to_km, from_km)
-  prove course.end - course.start == rounded(to_km) - rounded(from_km)
+  step_rounds_closely(from_km, to_km, origin_km, course.start, course.end, scale)
   offset_fits_a_float(course.end - course.start)
   interpolates_closely(
     from_km,
@@ -198,10 +199,11 @@ proof fn is_in_band(
     F64(course.end - course.start),
     part,
     km,
+    scale,
   )
   stays_in_band(course.start, course.end, low, high, share.enter, share.leave, part)
-  is_past_line(km - origin_km, at, low, line_km(cell, cell_km), cell)
-  is_short_of_line(km - origin_km, at, high, line_km(cell + 1, cell_km), cell + 1)
+  is_past_line(km - origin_km, at, low, line_km(cell, cell_km), scale)
+  is_short_of_line(km - origin_km, at, high, line_km(cell + 1, cell_km), scale)
 }
 
 proof fn stays_in_band(
@@ -234,26 +236,58 @@ proof fn stays_in_band(
   }
 }
 
-proof fn is_past_line(km: F64, at: F64, line_offset: Int, line_at_km: F64, line: Int) {
+proof fn is_past_line(km: F64, at: F64, line_offset: Int, line_at_km: F64, scale: F64) {
   require km.abs() <= 5e6,
     at.abs() <= 5e15,
-    0 <= line <= line_offset <= 1 << 52,
+    0 <= line_offset <= 1 << 52,
+    is_tick_scale(scale),
     0.0 <= line_at_km <= 1e26
-  require (km * 1e9 - at).abs() <= 15.0, F64(line_offset) - 21.0 <= at
-  require (F64(line_offset) - line_at_km * 1e9).abs() <= 3.0 + F64(line) * 1.1
+  require (km * scale - at).abs() <= 15.0, F64(line_offset) - 21.0 <= at
+  require (F64(line_offset) - line_at_km * scale).abs() <= 6.0
 
   claim line_at_km - slack_km() <= km
 }
 
-proof fn is_short_of_line(km: F64, at: F64, line_offset: Int, line_at_km: F64, line: Int) {
+proof fn is_short_of_line(km: F64, at: F64, line_offset: Int, line_at_km: F64, scale: F64) {
   require km.abs() <= 5e6,
     at.abs() <= 5e15,
-    0 <= line <= line_offset <= 1 << 52,
+    0 <= line_offset <= 1 << 52,
+    is_tick_scale(scale),
     0.0 <= line_at_km <= 1e26
-  require (km * 1e9 - at).abs() <= 15.0, at <= F64(line_offset) + 21.0
-  require (F64(line_offset) - line_at_km * 1e9).abs() <= 3.0 + F64(line) * 1.1
+  require (km * scale - at).abs() <= 15.0, at <= F64(line_offset) + 21.0
+  require (F64(line_offset) - line_at_km * scale).abs() <= 6.0
 
   claim km <= line_at_km + slack_km()
+}
+
+proof fn span_fits(from_km: F64, to_km: F64, origin_km: F64, cell_km: CellSize) {
+  spec start = ticks_to(from_km, origin_km, cell_km)
+  spec end = ticks_to(to_km, origin_km, cell_km)
+
+  require from_km.abs() <= 1e6, to_km.abs() <= 1e6, origin_km.abs() <= 1e6
+
+  claim (end - start).abs() <= 1 << 51
+
+  tick_is_about_a_micrometre(cell_km)
+  offset_rounds_closely(from_km, origin_km, cell_km)
+  offset_rounds_closely(to_km, origin_km, cell_km)
+  step_rounds_closely(from_km, to_km, origin_km, start, end, tick_scale(cell_km))
+}
+
+proof fn step_rounds_closely(
+  from_km: F64,
+  to_km: F64,
+  origin_km: F64,
+  start: Int,
+  end: Int,
+  scale: F64,
+) {
+  require from_km.abs() <= 1e6, to_km.abs() <= 1e6, origin_km.abs() <= 1e6, is_tick_scale(scale)
+  require start.abs() <= 1 << 51, (F64(start) - (from_km - origin_km) * scale).abs() <= 1.0
+  require end.abs() <= 1 << 51, (F64(end) - (to_km - origin_km) * scale).abs() <= 1.0
+
+  claim (F64(end - start) - (to_km - from_km) * scale).abs() <= 6.0
+  claim (end - start).abs() <= 1 << 51
 }
 
 proof fn interpolates_closely(
@@ -264,15 +298,22 @@ proof fn interpolates_closely(
   step: F64,
   part: F64,
   km: F64,
+  scale: F64,
 ) {
   require from_km.abs() <= 1e6, to_km.abs() <= 1e6, origin_km.abs() <= 1e6, 0.0 <= part <= 1.001
-  require start.abs() <= 2.3e15, (start - (from_km - origin_km) * 1e9).abs() <= 4.0
-  require step.abs() <= 2.3e15, (step - (to_km - from_km) * 1e9).abs() <= 4.0
+  require is_tick_scale(scale)
+  require start.abs() <= 2.3e15, (start - (from_km - origin_km) * scale).abs() <= 1.0
+  require step.abs() <= 2.3e15, (step - (to_km - from_km) * scale).abs() <= 6.0
   require km == from_km + (to_km - from_km) * part
 
   claim (km - origin_km).abs() <= 5e6
   claim (start + step * part).abs() <= 5e15
-  claim ((km - origin_km) * 1e9 - (start + step * part)).abs() <= 15.0
+  claim ((km - origin_km) * scale - (start + step * part)).abs() <= 15.0
+
+  prove (step * part - (to_km - from_km) * part * scale).abs() <= 7.5
+  prove (
+    (km - origin_km) * scale - (from_km - origin_km) * scale - (to_km - from_km) * part * scale
+  ).abs() <= 4.5
 }
 
 proof fn offset_fits_a_float(offset: Int) {

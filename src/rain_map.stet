@@ -15,7 +15,7 @@ pub type RainMap { pub readonly time: Moment, pub readonly grid: Grid, rates: Li
 pub table Expected | description: Str {
   format_line      | "`rain-map 1`"
   origin           | "`origin_km X Y`, each within 1,000,000 of zero"
-  cell_size        | "`cell_km SIZE`, from 0.000000001 to 1,000,000"
+  cell_size        | "`cell_km SIZE`, from 0.000001 to 1,000,000"
   dimensions       | "`dimensions COLUMNS ROWS`, each 1 or more"
   timestamp        | "`time` and an RFC 3339 timestamp"
   rain_rate        | "a rain rate of 0 or more, or NA"

@@ -40,6 +40,7 @@ test "a bad line is refused, with its number" {
     (2, "origin_km 0 1000001", :origin),
     (2, "cell_km 0 0", :origin),
     (3, "cell_km 0", :cell_size),
+    (3, "cell_km 0.0000009", :cell_size),
     (3, "cell_km -1", :cell_size),
     (3, "cell_km nan", :cell_size),
     (4, "dimensions 0 2", :dimensions),
