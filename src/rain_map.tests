@@ -88,3 +88,23 @@ test "any rates are read back as they were written" (
     for column, rate in rates { expect map.rate(Cell { column, row }) == rate }
   }
 }
+
+type Metres = Int where -1_000_000_000 <= it <= 1_000_000_000
+type Side = Int where 1 <= it <= 9
+
+test "any header is read back as it was written" (
+  metres: (Metres, Metres),
+  cell_km: CellSize,
+  sides: (Side, Side),
+  seconds: i32,
+) {
+  origin = Point { x: F64(metres.0) / 1000.0, y: F64(metres.1) / 1000.0 }
+  taken_at = Moment.from_seconds(seconds)
+  text = "rain-map 1\norigin_km {origin.x} {origin.y}\ncell_km {cell_km}\n"
+    + "dimensions {sides.0} {sides.1}\ntime {taken_at}\n"
+    + ("0 ".repeat(sides.0) + "\n").repeat(sides.1)
+
+  map = parse(text)
+  expect map.grid == Grid { origin, cell_km, columns: sides.0, rows: sides.1 }
+  expect map.time == taken_at
+}
