@@ -12,8 +12,6 @@ proof fn rounds_alike(a: F64, b: F64, origin_km: F64, cell_km: CellSize) {
 
   tick_is_about_a_micrometre(cell_km)
   if a == b {
-    prove a - origin_km == b - origin_km
-    prove (a - origin_km).abs() <= 2.01e6
     scales_alike(a - origin_km, b - origin_km, tick_scale(cell_km))
   }
 }
@@ -22,13 +20,6 @@ proof fn scales_alike(a: F64, b: F64, scale: F64) {
   require a.abs() <= 2.01e6, a == b, is_tick_scale(scale)
 
   claim rounded(a * scale) == rounded(b * scale)
-
-  if a == 0.0 {
-    prove a * scale == 0.0 and b * scale == 0.0
-    prove rounded(a * scale) == 0 and rounded(b * scale) == 0
-  } else {
-    prove identical(a, b)
-  }
 }
 
 spec fn is_tick_scale(scale: F64) -> Bool { 0.99e9 <= scale <= 1.01e9 }
@@ -135,8 +126,6 @@ proof fn keeps_its_side(km: F64, offset: Int, line_at_km: F64, line_offset: Int,
   claim if km >= line_at_km + slack_km() { offset >= line_offset }
   claim if offset <= line_offset { km <= line_at_km + slack_km() }
   claim if offset >= line_offset { km >= line_at_km - slack_km() }
-
-  prove line_at_km <= 5e6
 }
 
 spec fn is_course_of(course: Course, axis: Axis) -> Bool {

@@ -37,8 +37,6 @@ proof fn place_is_in_cell(
   (x, y) = (across.share_of(cell.column), up.share_of(cell.row))
   span_fits(from.x, to.x, grid.origin.x, grid.cell_km)
   span_fits(from.y, to.y, grid.origin.y, grid.cell_km)
-  tick_is_about_a_micrometre(grid.cell_km)
-  prove 1 <= x.full <= 1 << 51 and 1 <= y.full <= 1 << 51
   overlap_is_by_both(x, y, cell_ticks(grid.cell_km))
   fraction_is_by(x.enter, x.leave, x.full, y.full, progress, share.full)
   fraction_is_by(y.enter, y.leave, y.full, x.full, progress, share.full)
@@ -226,6 +224,8 @@ proof fn stays_in_band(
   claim F64(low) - 21.0 <= F64(start) + F64(end - start) * part <= F64(high) + 21.0
 
   moved = F64(end - start) * part
+
+  // The path goes up this axis, or down it, or stays where it is.
   if start < end {
     prove F64(enter) - 15.0 <= moved <= F64(leave) + 15.0
   } else if end < start {
@@ -311,9 +311,6 @@ proof fn interpolates_closely(
   claim ((km - origin_km) * scale - (start + step * part)).abs() <= 15.0
 
   prove (step * part - (to_km - from_km) * part * scale).abs() <= 7.5
-  prove (
-    (km - origin_km) * scale - (from_km - origin_km) * scale - (to_km - from_km) * part * scale
-  ).abs() <= 4.5
 }
 
 proof fn offset_fits_a_float(offset: Int) {

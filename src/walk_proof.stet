@@ -139,8 +139,6 @@ proof fn next_cell_follows(axis: Axis, cell: Int, other: Axis) {
   }
 
   if axis.leaves(cell, other) < full {
-    prove axis.exit_from(cell) < axis.span()
-    prove axis.exit_from(next) == min(axis.exit_from(cell) + axis.cell_size, axis.span())
     min_scales(
       axis.exit_from(cell),
       axis.cell_size,
