@@ -4,6 +4,10 @@
 - **What are "grid coordinates"?** They're taken to be kilometres on the plane that a map's origin and cell size are given in, and not column and row numbers. So a link stays where it is when the grid changes between maps.
 - **What is the frequency for?** The link brings its own coefficients, so the frequency doesn't enter the sum. It's checked, and returned with the link.
 - **Does one missing cell spoil the whole map?** It's taken not to. The map is flagged with its count of missing cells, and only the links that cross one lose their number.
+- **How near is "exactly" through a corner?** Floats can seldom put a path exactly on one, so it's taken to be within 2 micrometres, measured along a grid line. With no allowance, rounding would send such links through a cell that they only touch, and flag them if it's missing.
+- **Is there a highest rain rate?** None is set, so another format's mark for no data, such as 9999 or 65535, counts as rain and gives a huge attenuation with no flag. A limit would refuse such a map, as a negative rate does.
+- **Should one bad map fail the whole storm?** It's taken to, even if it's only still being written, or is a subfolder named like a map. The other way is to flag it and report the rest.
+- **Are two maps with the same time a mistake?** They're taken not to be. So a copy, or a `latest.rain` that links to another map, gives each link that sample twice, with no flag.
 
 ## Rules that must always hold
 1. A link's cells are listed in order along its path. Each appears once, and shares an edge or a corner with the one before it.

@@ -49,10 +49,11 @@ async fn print_fades() -> Result<(), Box<dyn std::error::Error>> {
 
 - `analyze_storm(folder, links, top_cells)` returns a summary of each map, in time order, and a series for each link. It runs on any executor, or on `stet::block_on`. It holds its thread while it works on a map, and yields between maps.
 - A reading is `Measured`, with up to `top_cells` cells, or it's a flag: `OffGrid`, `MissingCells` with those cells, or `Overflow` if the sum is too large for a float. A map's summary also counts its missing cells.
+- To list every cell, pass a large `top_cells`, such as `1 << 56`. Anything larger, like `usize::MAX`, is rejected.
 - A map that's unreadable or malformed fails the whole call, with a `Problem` that names the file, and the line if it's malformed. A canceled call fails with `Canceled`, or returns the whole storm if the cancel came too late.
 - If the path comes to lead to another folder during the call, as when a `latest` link is moved, the call fails with `FolderReplaced`. Call it again.
 - `trace_path(grid, from, to)` returns the cells of one path and its length in each, without reading any file.
-- Places are in kilometres, on the same plane as the maps' origins. They're rounded to about a micrometre for tracing, and have to be within 1,000,000 km of zero. A path that passes within 2 micrometres of a corner goes through it, so rounding doesn't make it miss. A link's frequency, `k` and `alpha` have to be finite and more than 0. A call that breaks those rules is rejected.
+- Places are in kilometres, on the same plane as the maps' origins. They're rounded to about a micrometre for tracing, and have to be within 1,000,000 km of zero. A path that crosses a grid line within 2 micrometres of a corner goes through that corner, so rounding doesn't make it miss. A link's frequency, `k` and `alpha` have to be finite and more than 0. A call that breaks those rules is rejected.
 
 One map is in memory at a time, along with all the results. A day of 288 maps of 900 by 900 cells, with 4,000 links, took the example caller 10 seconds and 570 MB.
 
@@ -78,7 +79,7 @@ The proofs are about calls that return, and they don't rule out running out of m
 **Proved of a path,** on the caller's own grid, with its ends rounded to about a micrometre:
 - It's traced exactly when both of its ends are on the grid.
 - It has at least one cell. Each is on the grid, appears once, and shares an edge or a corner with the one before it.
-- A cell's share is exactly the part of the path that's inside it, except that a path within 2 micrometres of a corner steps diagonally there. The shares cover the path in order with no gap or overlap, and none is empty, so a cell that's only touched at a corner isn't listed.
+- A cell's share is exactly the part of the path that's inside it, except that a path which crosses a grid line within 2 micrometres of a corner steps diagonally at the nearest one. The shares cover the path in order with no gap or overlap, and none is empty, so a cell that's only touched at a corner isn't listed.
 - No length is negative, and each is its cell's share of the path's length, to 15 digits. A crossing's entry and exit are the ends of that share.
 - A plain sum of the lengths is within `LENGTH_TOLERANCE_KM`, a millimetre, of the path's length, if that length in kilometres times the number of cells is at most 100 million. That allows 100,000 cells on a path of 1,000 km. Far beyond it the sum's own rounding can exceed a millimetre, so use a compensated sum there.
 - Against the grid as the caller gave it, with nothing rounded, each entry and exit is inside its cell, and a path is refused or traced on the right side of the border. Both are to within 50 micrometres.
