@@ -98,6 +98,12 @@ test "a bad map fails the call, and is named" {
   expect "{problem}" == "negative.rain, line 7: expected a rain rate of 0 or more, or NA"
 }
 
+test "a radar's mark for no data isn't measured as rain" {
+  save_map("1200.rain", "12:00:00Z", ["0 2.5 10 0", "0 12 40 65535", "0 0 5 1"])
+  valley = Link { ..link((0.2, 1.5), (3.8, 1.2)), k: 0.4001, alpha: 0.8816 }
+  expect analyze_storm("maps", [valley], 3) fails :bad_map("1200.rain", 7, :rain_rate)
+}
+
 test "a folder or a map that can't be read fails the call" {
   expect analyze_storm("maps", [], 3) fails :unreadable_folder(:missing)
   Fs.write_file("maps/folder.rain/inside", "")
