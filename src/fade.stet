@@ -56,6 +56,11 @@ pub fn reading(link: Link, map: RainMap, top_cells: Size) -> Reading {
     }
   }
 
+  // No term of that sum is worked out from rain that can't have fallen.
+  claim if traced is some(path) {
+    every term in losses(link, path, map) { 0.0 <= term.rain_mm_per_hour <= 3000.0 }
+  }
+
   claim if traced is some(path) and result is :measured(fade) {
     are_largest(fade.top_cells, losses(link, path, map), top_cells)
   }

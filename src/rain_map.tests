@@ -89,6 +89,23 @@ test "any rates are read back as they were written" (
   }
 }
 
+test "any number in any cell is read if it's possible rain, and refused if it isn't" (
+  any_float: F64,
+  thousandths: i32,
+) {
+  number = each(any_float, F64(thousandths) / 1000.0, 3000.0 + F64(thousandths) / 1000.0)
+  cell = Cell { column: each(0..3), row: each(0..2) }
+  words = List.filled_by(3, column => if column == cell.column { "{number}" } else { "1" })
+  line = 6 + cell.row
+  text = with_line(line, words.join(" "))
+
+  if 0.0 <= number <= 3000.0 {
+    expect parse(text).rate(cell) == number
+  } else {
+    expect parse(text) fails BadLine { line, expected: :rain_rate }
+  }
+}
+
 type Metres = Int where -1_000_000_000 <= it <= 1_000_000_000
 type Side = Int where 1 <= it <= 9
 
