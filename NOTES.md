@@ -5,7 +5,6 @@
 - **What is the frequency for?** The link brings its own coefficients, so the frequency doesn't enter the sum. It's checked, and returned with the link.
 - **Does one missing cell spoil the whole map?** It's taken not to. The map is flagged with its count of missing cells, and only the links that cross one lose their number.
 - **How near is "exactly" through a corner?** Floats can seldom put a path exactly on one, so it's taken to be within 2 micrometres, measured along a grid line. With no allowance, rounding would send such links through a cell that they only touch, and flag them if it's missing.
-- **Is there a highest rain rate?** None is set, so another format's mark for no data, such as 9999 or 65535, counts as rain and gives a huge attenuation with no flag. A limit would refuse such a map, as a negative rate does.
 - **Should one bad map fail the whole storm?** It's taken to, even if it's only still being written, or is a subfolder named like a map. The other way is to flag it and report the rest.
 - **Are two maps with the same time a mistake?** They're taken not to be. So a copy, or a `latest.rain` that links to another map, gives each link that sample twice, with no flag.
 
@@ -17,6 +16,7 @@
 5. A link that leaves the grid, or crosses a missing cell, is flagged and never given a number.
 6. Every map in the folder is reported once, in time order, or else the call fails. A canceled call never returns part of a storm.
 7. No file is read outside the folder that the caller granted. A series never mixes the maps of two folders.
+8. No attenuation is ever worked out from a rate above 3,000 mm/h. A map that has one is malformed, whether or not a link crosses that cell.
 
 ## Other rules
 - The grid's border counts as on the grid. A link that's partly off it gets no partial figure, and is flagged as off the grid even if it also crosses a missing cell or has no length.

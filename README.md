@@ -70,7 +70,8 @@ A map is a text file whose name ends in `.rain`.
     0 0 5 1
 
 - The five header lines come in that order. The origin is the grid's corner with the lowest x and y, cells are square and at least a millimetre wide, the dimensions are columns and then rows, and the time is in RFC 3339.
-- Each line after them is a row, starting with row 0, which has the lowest y. It has a rain rate in mm/h for each column, or `NA` for a missing cell. A negative rate is refused.
+- Each line after them is a row, starting with row 0, which has the lowest y. It has a rain rate in mm/h for each column, or `NA` for a missing cell.
+- A rain rate is from 0 to 3,000 mm/h, both included. A map with any other number in any cell is malformed, so a radar's own mark for no data, such as -999 or 65535, is refused. No limit can tell a lower mark, such as 255 or 999, from real rain, so such marks have to be written as `NA`.
 - The file ends with a line break, which shows that its last number wasn't cut off.
 
 ## What's proved, and what's tested
@@ -90,6 +91,7 @@ The proofs are about calls that return, and they don't rule out running out of m
 - The top cells are the largest terms of that sum, largest first. There are as many as were asked for, or else all that added something.
 - A link on the grid whose ends coincide crosses one cell, with zero length and zero attenuation.
 - A cell's rate is the word at its row and column of the file, and it's missing exactly where that's `NA`. No file makes the parser panic or hang.
+- A map is only accepted if each of its rates is from 0 to 3,000 mm/h, and no attenuation is worked out from any other rate.
 
 **Proved of a storm:**
 - The folder is listed once, and each map in that list is reported exactly once, in time order, or else the call fails. A map that's added after the listing isn't seen.

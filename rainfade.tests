@@ -95,13 +95,29 @@ test "a bad map fails the call, and is named" {
 
   problem = Problem.bad_map("negative.rain", 7, :rain_rate)
   expect analyze_storm("maps", [short_link()], 3) fails problem
-  expect "{problem}" == "negative.rain, line 7: expected a rain rate of 0 or more, or NA"
+  expect "{problem}" == "negative.rain, line 7: expected a rain rate from 0 to 3,000 mm/h, or NA"
 }
 
 test "a radar's mark for no data isn't measured as rain" {
   save_map("1200.rain", "12:00:00Z", ["0 2.5 10 0", "0 12 40 65535", "0 0 5 1"])
   valley = Link { ..link((0.2, 1.5), (3.8, 1.2)), k: 0.4001, alpha: 0.8816 }
   expect analyze_storm("maps", [valley], 3) fails :bad_map("1200.rain", 7, :rain_rate)
+}
+
+test "a rate of 3,000 mm/h is measured" {
+  save_map("a.rain", "12:00:00Z", [each("3000 0.5", "3e3 0.5")])
+  expect outline(analyze_storm("maps", [short_link()], 3).series[0]) == ["3000.5 dB"]
+}
+
+test "a higher rate fails the call" {
+  save_map("a.rain", "12:00:00Z", [each("3000.001 0.5", "0 9999", "1e308 0")])
+  expect analyze_storm("maps", [short_link()], 3) fails :bad_map("a.rain", 6, :rain_rate)
+}
+
+test "a higher rate fails the call even where no link crosses it" {
+  save_map("a.rain", "12:00:00Z", ["1 2", "3 9999"])
+  expect analyze_storm("maps", [short_link()], 3) fails :bad_map("a.rain", 7, :rain_rate)
+  expect analyze_storm("maps", [], 3) fails :bad_map("a.rain", 7, :rain_rate)
 }
 
 test "a folder or a map that can't be read fails the call" {

@@ -30,7 +30,7 @@ pub type Reading =
   | off_grid
   // The link crosses these missing cells, which are in the order of the path.
   | missing_cells(List<Cell>)
-  // The attenuation is too large for a float, so a rain rate or a coefficient must be wrong.
+  // The attenuation is too large for a float, so a coefficient must be wrong.
   | overflow
 
 pub fn reading(link: Link, map: RainMap, top_cells: Size) -> Reading {
@@ -58,7 +58,7 @@ pub fn reading(link: Link, map: RainMap, top_cells: Size) -> Reading {
 
   // No term of that sum is worked out from rain that can't have fallen.
   claim if traced is some(path) {
-    every term in losses(link, path, map) { 0.0 <= term.rain_mm_per_hour <= 3000.0 }
+    every crossing in path { 0.0 <= rate_in(crossing, map) <= 3000.0 }
   }
 
   claim if traced is some(path) and result is :measured(fade) {

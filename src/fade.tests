@@ -101,12 +101,13 @@ test "a link that leaves the grid is flagged" {
 }
 
 test "a link whose ends coincide has no attenuation, whatever its cell holds" {
-  point = Link { ..link((0.5, 0.5), (0.5, 0.5)), alpha: 2.0 }
-  expect fade_of(point, [each("0", "50", "1e308", "NA")])
+  point = Link { ..link((0.5, 0.5), (0.5, 0.5)), alpha: 100.0 }
+  expect fade_of(point, [each("0", "50", "3000", "NA")])
     == Fade { attenuation_db: 0.0, top_cells: [] }
 }
 
 test "an attenuation that's too large for a float is flagged" {
-  expect read(link((0.0, 0.5), (2.0, 0.5)), ["1e308 1e308"]) == :overflow
+  expect read(Link { ..link((0.0, 0.5), (2.0, 0.5)), k: 1e308 }, ["1 1"]) == :overflow
+  expect read(Link { ..link((0.0, 0.5), (2.0, 0.5)), alpha: 100.0 }, ["3000 3000"]) == :overflow
   expect read(Link { ..link((0.0, 0.5), (2.0, 0.5)), alpha: 999.0 }, ["0 50"]) == :overflow
 }

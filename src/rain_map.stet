@@ -4,8 +4,9 @@ import time
 
 import ./grid { Cell, CellCount, CellSize, Grid, Point }
 
-// Millimetres of rain an hour.
-pub type RainRate = F64 where 0.0 <= it <= F64.max_value()
+// Millimetres of rain an hour. A number outside this range is likely to be another format's mark
+// for a missing cell, such as -999 or 65535.
+pub type RainRate = F64 where 0.0 <= it <= 3000.0
 
 // `rates` holds the rows one after another, with none for a missing cell.
 pub type RainMap { pub readonly time: Moment, pub readonly grid: Grid, rates: List<RainRate?> }
@@ -18,7 +19,7 @@ pub table Expected | description: Str {
   cell_size        | "`cell_km SIZE`, from 0.000001 to 1,000,000"
   dimensions       | "`dimensions COLUMNS ROWS`, each 1 or more"
   timestamp        | "`time` and an RFC 3339 timestamp"
-  rain_rate        | "a rain rate of 0 or more, or NA"
+  rain_rate        | "a rain rate from 0 to 3,000 mm/h, or NA"
   full_row         | "a row with one rain rate for each column"
   end_of_file      | "nothing after the last row"
   final_newline    | "a line break at the end of the file"
@@ -171,5 +172,4 @@ fn parse_row(text: [u8], line: Int, columns: CellCount, edit rates: List<RainRat
   if rates.size - size_before != columns { fail BadLine { line, expected: :full_row } }
 }
 
-// A negative number is refused, as it's likely to be another format's mark for a missing cell.
 fn parse_rate(word: [u8]) -> RainRate? { RainRate.of(try word.to_float()) }
