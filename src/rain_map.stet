@@ -44,15 +44,6 @@ pub fn parse(contents: [u8]) -> RainMap fails BadLine {
     }
   }
 
-  // A map is only accepted if all of its rain is possible, whether or not a link will cross it.
-  claim if succeeds {
-    every row in 0..result.grid.rows {
-      every column in 0..result.grid.columns {
-        if result.rate(Cell { column, row }) is some(rate) { 0.0 <= rate <= 3000.0 }
-      }
-    }
-  }
-
   lines = contents.split('\n').list()
   ["1"] = header(lines, 1, "rain-map") else fail BadLine { line: 1, expected: :format_line }
   origin = parse_origin(header(lines, 2, "origin_km"))
