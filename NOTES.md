@@ -1,12 +1,7 @@
 # Notes
 
 ## Open questions about the spec
-- **What are "grid coordinates"?** They're taken to be kilometres on the plane that a map's origin and cell size are given in, and not column and row numbers. So a link stays where it is when the grid changes between maps.
-- **What is the frequency for?** The link brings its own coefficients, so the frequency doesn't enter the sum. It's checked, and returned with the link.
-- **Does one missing cell spoil the whole map?** It's taken not to. The map is flagged with its count of missing cells, and only the links that cross one lose their number.
-- **How near is "exactly" through a corner?** Floats can seldom put a path exactly on one, so it's taken to be within 2 micrometres, measured along a grid line. With no allowance, rounding would send such links through a cell that they only touch, and flag them if it's missing.
-- **Should one bad map fail the whole storm?** It's taken to, even if it's only still being written, or is a subfolder named like a map. The other way is to flag it and report the rest.
-- **Are two maps with the same time a mistake?** They're taken not to be. So a copy, or a `latest.rain` that links to another map, gives each link that sample twice, with no flag.
+- **Are two times less than a microsecond apart the same?** A map's time is kept to the microsecond, and finer digits are dropped. So two maps that differ only in those have one time in the series, and are taken to repeat it. Telling them apart would change the maps' times and order.
 
 ## Rules that must always hold
 1. A link's cells are listed in order along its path. Each appears once, and shares an edge or a corner with the one before it.
@@ -17,8 +12,15 @@
 6. Every map in the folder is reported once, in time order, or else the call fails. A canceled call never returns part of a storm.
 7. No file is read outside the folder that the caller granted. A series never mixes the maps of two folders.
 8. No attenuation is ever worked out from a rate above 3,000 mm/h. A map that has one is malformed, whether or not a link crosses that cell.
+9. A map is named among the repeated times exactly when another map of the storm has its time, and then only once.
+10. Neither the limit on rain nor a repeated time changes the maps or the series of a folder that has no rate above the limit.
 
 ## Other rules
+- Coordinates are kilometres on the plane that a map's origin and cell size are given in, and not column and row numbers. So a link stays where it is when the grid changes between maps.
+- The frequency doesn't enter the sum, since the link brings its own coefficients. It's checked, and returned with the link.
+- A missing cell flags its map, which has a count of them. Only the links that cross one lose their number.
+- A path that crosses a grid line within 2 micrometres of a corner, measured along that line, goes through the corner. A cell is at least a millimetre wide.
+- One bad map fails the whole storm, even if it's only still being written, or is a subfolder named like a map.
 - The grid's border counts as on the grid. A link that's partly off it gets no partial figure, and is flagged as off the grid even if it also crosses a missing cell or has no length.
 - A path that runs along a grid line belongs to the cells on the side of higher x or y, or on the far border to the last column or row. So does a link with no length that sits on a line.
 - A path that runs almost along a grid line is within 2 micrometres of several corners. It steps at the one that's nearest to where it crosses the line, or at none if that's midway between two.
@@ -28,4 +30,6 @@
 - The top cells are listed for each sample, largest first. Ties are in the order of the path, and cells that added nothing are left out.
 - The maps are the files directly in the folder whose names end in `.rain`, in either case, and don't start with a dot. A folder with none gives empty series.
 - Time order comes from the headers, and not from the names. Maps with the same time are all kept, in the order of their names. Files are opened in the order of their names, so of several bad maps, the first by name is the one reported.
+- A storm lists each time that two or more of its maps have, once, earliest first, with the names of all those maps in the storm's order. Their grids and rates don't matter.
+- Times are the same when they're the same instant, however they're written. A leap second counts as the second after it.
 - A map may have CR LF line endings, extra spaces or tabs, and blank lines at its end.

@@ -74,6 +74,8 @@ A map is a text file whose name ends in `.rain`.
 - A rain rate is from 0 to 3,000 mm/h, both included. A map with any other number in any cell is malformed, so a radar's own mark for no data, such as -999 or 65535, is refused. No limit can tell a lower mark, such as 255 or 999, from real rain, so such marks have to be written as `NA`.
 - The file ends with a line break, which shows that its last number wasn't cut off.
 
+One bad map fails the whole storm, even one that's only half written. So to add a map to a folder that's in use, write it under a name that starts with a dot, such as `.1210.rain`, and then rename it.
+
 ## What's proved, and what's tested
 The proofs are about calls that return, and they don't rule out running out of memory.
 
