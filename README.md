@@ -47,8 +47,9 @@ async fn print_fades() -> Result<(), Box<dyn std::error::Error>> {
 }
 ```
 
-- `analyze_storm(folder, links, top_cells)` returns a summary of each map, in time order, and a series for each link. It runs on any executor, or on `stet::block_on`. It holds its thread while it works on a map, and yields between maps.
+- `analyze_storm(folder, links, top_cells)` returns a summary of each map, in time order, a series for each link, and the repeated times. It runs on any executor, or on `stet::block_on`. It holds its thread while it works on a map, and yields between maps.
 - A reading is `Measured`, with up to `top_cells` cells, or it's a flag: `OffGrid`, `MissingCells` with those cells, or `Overflow` if the sum is too large for a float. A map's summary also counts its missing cells.
+- Maps that have the same time are all kept, so each link has several samples for that moment. `repeated_times` lists each such time once, earliest first, with the `files` of all its maps in the storm's order. Times are compared as instants, to the microsecond.
 - To list every cell, pass a large `top_cells`, such as `1 << 56`. Anything larger, like `usize::MAX`, is rejected.
 - A map that's unreadable or malformed fails the whole call, with a `Problem` that names the file, and the line if it's malformed. A canceled call fails with `Canceled`, or returns the whole storm if the cancel came too late.
 - If the path comes to lead to another folder during the call, as when a `latest` link is moved, the call fails with `FolderReplaced`. Call it again.

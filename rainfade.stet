@@ -17,8 +17,12 @@ pub data Sample { time: Moment, reading: Reading }
 // One link's attenuation over time. It has a sample for each of the storm's maps, in their order.
 pub data Series { link: Link, samples: List<Sample> }
 
-// The maps are in time order, and the series are in the order that the links were given.
-pub data Storm { maps: List<MapSummary>, series: List<Series> }
+// A time that two or more maps have, and the files of all those maps in the storm's order.
+pub data RepeatedTime { time: Moment, files: List<Text> }
+
+// The maps and the repeated times are in time order, and the series are in the order that the links
+// were given.
+pub data Storm { maps: List<MapSummary>, series: List<Series>, repeated_times: List<RepeatedTime> }
 
 spec fn Storm.is_in_time_order(self) -> Bool {
   every i in 1..@maps.size { @maps[i - 1].time <= @maps[i].time }
@@ -259,11 +263,21 @@ fn in_time_order(take traced: List<TracedMap>, links: [Link]) -> Storm {
   }
 
   traced.sort_by(map => map.summary.time)
+  maps = traced.map(map => map.summary)
   Storm {
-    maps: traced.map(map => map.summary),
+    maps,
     series: List.filled_by(links.size, i => Series {
       link: links[i],
       samples: traced.map(map => Sample { time: map.summary.time, reading: map.readings[i] }),
     }),
+    repeated_times: repeated_times(maps),
   }
+}
+
+// The maps have to be in time order, so that those with the same time are neighbors.
+fn repeated_times(maps: [MapSummary]) -> List<RepeatedTime> {
+  maps
+    .chunks_by(map => map.time)
+    .filter(run => run.size > 1)
+    .map(run => RepeatedTime { time: run[0].time, files: run.map(map => map.file) })
 }

@@ -3,6 +3,7 @@ import io
 import sim
 import system { FakeDisk }
 import tasks
+import time
 
 import ./src/samples { link, map_file }
 
@@ -74,6 +75,61 @@ test "each reading stays with its own map and link, whatever the order" (minutes
   expect storm.series.map(outline) == [order.map(i => "{i} dB"), order.map(i => "{i + 1000} dB")]
 }
 
+fn repeated(clock: Str, take files: List<Text>) -> RepeatedTime {
+  RepeatedTime { time: time.parse("2027-01-07T{clock}") else panic("not a time"), files }
+}
+
+test "each repeated time is listed once, earliest first, however it's written" {
+  save_map("a.rain", "12:05:00Z", ["1 0"])
+  save_map("b.rain", "12:00:00Z", ["2 0"])
+  save_map("c.rain", "13:05:00+01:00", ["3 0"])
+  save_map("d.rain", "12:00:00Z", ["4 0"])
+  save_map("e.rain", "12:05:00Z", ["5 0"])
+  save_map("f.rain", "12:10:00Z", ["6 0"])
+
+  storm = analyze_storm("maps", [short_link()], 3)
+  expect storm.maps.map(map => map.file)
+    == ["b.rain", "d.rain", "a.rain", "c.rain", "e.rain", "f.rain"]
+  expect outline(storm.series[0]) == ["2 dB", "4 dB", "1 dB", "3 dB", "5 dB", "6 dB"]
+  expect storm.repeated_times == [
+    repeated("12:00:00Z", ["b.rain", "d.rain"]),
+    repeated("12:05:00Z", ["a.rain", "c.rain", "e.rain"]),
+  ]
+  expect analyze_storm("maps", [], 3).repeated_times == storm.repeated_times
+}
+
+test "times that are only close aren't repeated" {
+  save_map("a.rain", "12:00:00Z", ["1 2"])
+  save_map("b.rain", each("12:00:00.001Z", "12:00:00.000001Z", "12:00:00+01:00"), ["1 2"])
+  expect analyze_storm("maps", [short_link()], 3).repeated_times == []
+}
+
+test "a time is repeated whatever the grids, and whatever its digits below a microsecond" {
+  save_map("a.rain", "12:00:00Z", ["1 2"])
+  save_map("b.rain", each("12:00:00Z", "12:00:00.0000009Z"), ["1 2"], origin: "100 100")
+  expect analyze_storm("maps", [short_link()], 3).repeated_times
+    == [repeated("12:00:00Z", ["a.rain", "b.rain"])]
+}
+
+type Zone = Int where 0 <= it <= 2
+
+test "the repeated times are those that several maps have, in any folder" (
+  stamps: List<(Minute, Zone)>,
+) {
+  Fs.write_file("maps/notes.txt", "")
+  var files_at = List.filled(6, List<Text>())
+  for i, stamp in stamps {
+    (minute, zone) = stamp
+    file = "{i.zero_pad(6)}.rain"
+    save_map(file, "{12 + zone}:0{minute}:00+0{zone}:00", ["{zone} 0"])
+    files_at[minute].push(file)
+  }
+
+  every_minute = List.filled_by(6, minute => repeated("12:0{minute}:00Z", files_at[minute]))
+  expect analyze_storm("maps", [], 3).repeated_times
+    == every_minute.filter(each => each.files.size >= 2)
+}
+
 test "only maps that are directly in the folder are read" {
   save_map("A.RAIN", "12:00:00Z", ["1 2"])
   for other in ["notes.txt", "._a.rain", "a.rain.part", "older/b.rain"] {
@@ -86,7 +142,7 @@ test "only maps that are directly in the folder are read" {
 test "a folder with no maps gives each link an empty series" {
   Fs.write_file("maps/notes.txt", "dry all day")
   expect analyze_storm("maps", [short_link()], 3)
-    == Storm { maps: [], series: [Series { link: short_link(), samples: [] }] }
+    == Storm { maps: [], series: [Series { link: short_link(), samples: [] }], repeated_times: [] }
 }
 
 test "a bad map fails the call, and is named" {
