@@ -8,7 +8,7 @@ This builds the crate, and runs the small caller in hosts/rust on the storm in e
     stet build --lib rust rainfade.stet -o dist/rust
     cargo run --manifest-path hosts/rust/Cargo.toml -- examples/storm examples/links.txt
 
-Each line has the time since the first map, the attenuation, and the cells that added the most. The report begins:
+The report first names any maps that are incomplete, and any that have the same time. Under each link, a line has the time since the first map, the attenuation, and the cells that added the most. The report begins:
 
     1200.rain is incomplete (missing cells: 1)
     diagonal, 23 GHz

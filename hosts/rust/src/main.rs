@@ -67,6 +67,9 @@ fn write_report(out: &mut impl Write, storm: &Storm) -> Result<(), Box<dyn Error
     for map in storm.maps.iter().filter(|map| map.missing_cells > 0) {
         writeln!(out, "{} is incomplete (missing cells: {})", map.file, map.missing_cells)?;
     }
+    for repeated in &storm.repeated_times {
+        writeln!(out, "maps with the same time: {}", repeated.files.join(", "))?;
+    }
     for series in &storm.series {
         writeln!(out, "{}, {} GHz", series.link.name, series.link.frequency_ghz)?;
         for sample in &series.samples {

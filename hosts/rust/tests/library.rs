@@ -102,6 +102,18 @@ fn a_map_whose_name_is_not_utf8_is_not_passed_over() {
 }
 
 #[test]
+fn maps_whose_names_are_not_utf8_are_told_apart_among_the_repeated_times() {
+    let folder = new_folder("latin1_twice");
+    write_map(folder.join(OsStr::from_bytes(b"z\xfc.rain")), 5, 1, 7.0);
+    write_map(folder.join(OsStr::from_bytes(b"z\xfd.rain")), 5, 1, 9.0);
+
+    let storm = analyze(&folder, &[]).unwrap();
+    let files: Vec<String> = storm.maps.iter().map(|map| map.file.clone()).collect();
+    assert_ne!(files[0], files[1]);
+    assert_eq!(storm.repeated_times, [RepeatedTime { time: storm.maps[0].time, files }]);
+}
+
+#[test]
 fn an_impossible_link_is_rejected() {
     let folder = new_folder("rejected");
     for bad in [
