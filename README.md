@@ -99,6 +99,7 @@ The proofs are about calls that return, and they don't rule out running out of m
 **Proved of a storm:**
 - The folder is listed once, and each map in that list is reported exactly once, in time order, or else the call fails. A map that's added after the listing isn't seen.
 - Each link has one sample for each map. It has that map's time, and the link's reading on what was read from that map's file.
+- The repeated times are just those that two or more maps have, once each, earliest first, and each has the files of all those maps in the storm's order. So a map is named there exactly when another has its time, and then only once, given that the folder lists no name twice.
 - The call looks for a cancel before each map, and fails as `Canceled` exactly when it sees one. Otherwise it fails exactly when the folder can't be found or listed, or is seen to be replaced, or a map can't be read or parsed.
 - The grant that it reads through is for the caller's folder, and it only opens maps.
 - It checks that the path still leads to the same folder, once for each map and again at the end, and fails if it doesn't. A folder that's swapped out and back between two checks isn't noticed.
@@ -112,6 +113,7 @@ The proofs are about calls that return, and they don't rule out running out of m
 - That the lengths add up on a path beyond the limit above.
 - Turning a share's whole numbers into floats, which the claims do in the same way as the code. Each length is also compared with a slow model that clips the path to every cell.
 - The order of top cells that tie, and of maps that have the same time.
-- Reading a map's header, counting its missing cells, and which files are accepted or refused, including those that are cut off.
+- Reading a map's header, and so that two ways of writing an instant give the same time.
+- Counting a map's missing cells, and which files are accepted or refused, including those that are cut off. That every rate in the allowed range is accepted is one such case.
 - That a real cancel is seen, and which file, line and reason a failure names.
 - The Rust caller.

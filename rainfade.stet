@@ -1,5 +1,7 @@
 // Works out how much microwave links faded during a storm, from a folder of rain maps.
 
+part rainfade_proof
+
 import grants
 import io
 import system { FsError }
@@ -34,6 +36,39 @@ spec fn Storm.has_every_sample(self, links: [Link]) -> Bool {
       and series.samples.size == @maps.size
       and every j, sample in series.samples { sample.time == @maps[j].time }
   }
+}
+
+// Whether `repeats` has just the times that several maps have, once each, earliest first, and with
+// the files of all those maps.
+spec fn are_repeats_of(repeats: [RepeatedTime], maps: [MapSummary]) -> Bool {
+  (every i in 0..repeats.size {
+    every j in 0..i { repeats[j].time < repeats[i].time }
+  })
+    and (every repeat in repeats {
+      repeat.files.size >= 2 and repeat.files == files_at(repeat.time, maps)
+    })
+    and every map in maps {
+      if files_at(map.time, maps).size >= 2 {
+        any repeat in repeats { repeat.time == map.time }
+      }
+    }
+}
+
+spec fn files_at(time: Moment, maps: [MapSummary]) -> [Text] {
+  maps.filter(map => map.time == time).map(map => map.file)
+}
+
+// Whether a map is named exactly when another has its time, and no file is named twice.
+spec fn names_shared_once(repeats: [RepeatedTime], maps: [MapSummary]) -> Bool {
+  (every i, map in maps {
+    (any repeat in repeats { repeat.files.has(map.file) })
+      == any j, other in maps { j != i and other.time == map.time }
+  })
+    and every i, repeat in repeats {
+      repeat.files.all_distinct(file => file) and every earlier in repeats[..i] {
+        every file in repeat.files { not earlier.files.has(file) }
+      }
+    }
 }
 
 // Whether the storm has each map that was listed in the folder exactly once, and no others.
@@ -151,6 +186,13 @@ export fn analyze_storm(folder: Str, links: [Link], top_cells: Size) waits -> St
   }
 
   claim if succeeds { result.is_in_time_order() and result.has_every_sample(links) }
+
+  // No shared time goes unreported, and no map is named wrongly or twice. It takes the folder's
+  // names to be different, as a disk's are.
+  claim if succeeds { are_repeats_of(result.repeated_times, result.maps) }
+  claim if succeeds and result.maps.all_distinct(map => map.file) {
+    names_shared_once(result.repeated_times, result.maps)
+  }
 
   // The folder is listed once, and every map in that list is reported.
   claim grants.Readable.list_names.calls.size <= 1
@@ -274,8 +316,15 @@ fn in_time_order(take traced: List<TracedMap>, links: [Link]) -> Storm {
   }
 }
 
-// The maps have to be in time order, so that those with the same time are neighbors.
 fn repeated_times(maps: [MapSummary]) -> List<RepeatedTime> {
+  // Being in time order makes neighbors of the maps that have the same time.
+  proved require every i in 1..maps.size { maps[i - 1].time <= maps[i].time }
+  claim are_repeats_of(result, maps)
+  claim if maps.all_distinct(map => map.file) { names_shared_once(result, maps) } by {
+    repeats_name_once(result, maps)
+  }
+
+  proof runs_gather_times(maps)
   maps
     .chunks_by(map => map.time)
     .filter(run => run.size > 1)
