@@ -51,9 +51,7 @@ proof fn repeats_name_once(repeats: [RepeatedTime], maps: [MapSummary]) {
   require are_repeats_of(repeats, maps), maps.all_distinct(map => map.file)
   claim names_shared_once(repeats, maps)
 
-  prove every repeat in repeats { repeat.files.all_distinct(file => file) } by {
-    files_at_differ(repeat.time, maps)
-  }
+  prove every repeat in repeats { repeat.files.all_distinct(file => file) }
 
   prove every repeat in repeats {
     every map in maps { repeat.files.has(map.file) == (map.time == repeat.time) }
@@ -73,11 +71,6 @@ proof fn repeats_name_once(repeats: [RepeatedTime], maps: [MapSummary]) {
   } by {
     is_shared(maps, i)
   }
-}
-
-proof fn files_at_differ(time: Moment, maps: [MapSummary]) {
-  require maps.all_distinct(map => map.file)
-  claim files_at(time, maps).all_distinct(file => file)
 }
 
 proof fn files_at_has(time: Moment, maps: [MapSummary]) {
