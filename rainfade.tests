@@ -98,6 +98,17 @@ test "each repeated time is listed once, earliest first, however it's written" {
   expect analyze_storm("maps", [], 3).repeated_times == storm.repeated_times
 }
 
+test "a link to another map repeats its time, and both keep their samples" {
+  save_map("1200.rain", "12:00:00Z", ["1 0"])
+  save_map("1205.rain", "12:05:00Z", ["2 0"])
+  expect analyze_storm("maps", [short_link()], 3).repeated_times == []
+
+  file_details.make_symlink("1205.rain", "maps/latest.rain")
+  storm = analyze_storm("maps", [short_link()], 3)
+  expect outline(storm.series[0]) == ["1 dB", "2 dB", "2 dB"]
+  expect storm.repeated_times == [repeated("12:05:00Z", ["1205.rain", "latest.rain"])]
+}
+
 test "times that are only close aren't repeated" {
   save_map("a.rain", "12:00:00Z", ["1 2"])
   save_map("b.rain", each("12:00:00.001Z", "12:00:00.000001Z", "12:00:00+01:00"), ["1 2"])
