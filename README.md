@@ -113,7 +113,7 @@ The proofs are about calls that return, and they don't rule out running out of m
 - That the lengths add up on a path beyond the limit above.
 - Turning a share's whole numbers into floats, which the claims do in the same way as the code. Each length is also compared with a slow model that clips the path to every cell.
 - The order of top cells that tie, and of maps that have the same time.
-- Reading a map's header, and so that two ways of writing an instant give the same time.
-- Counting a map's missing cells, and which files are accepted or refused, including those that are cut off. That every rate in the allowed range is accepted is one such case.
+- Reading a map's header, counting its missing cells, and which files are accepted or refused, including those that are cut off.
+- That every rate from 0 to 3,000 mm/h is accepted, and that two ways of writing one instant give the same time.
 - That a real cancel is seen, and which file, line and reason a failure names.
 - The Rust caller.

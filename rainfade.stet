@@ -187,8 +187,8 @@ export fn analyze_storm(folder: Str, links: [Link], top_cells: Size) waits -> St
 
   claim if succeeds { result.is_in_time_order() and result.has_every_sample(links) }
 
-  // No shared time goes unreported, and no map is named wrongly or twice. It takes the folder's
-  // names to be different, as a disk's are.
+  // No shared time goes unreported. No map is named wrongly or twice either, so long as the folder
+  // lists no name twice, which the prover doesn't know of a disk.
   claim if succeeds { are_repeats_of(result.repeated_times, result.maps) }
   claim if succeeds and result.maps.all_distinct(map => map.file) {
     names_shared_once(result.repeated_times, result.maps)

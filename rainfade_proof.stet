@@ -47,6 +47,7 @@ proof fn runs_gather_times(maps: [MapSummary]) {
   }
 }
 
+// A file's name stands for one map, and so for one time, which is listed once.
 proof fn repeats_name_once(repeats: [RepeatedTime], maps: [MapSummary]) {
   require are_repeats_of(repeats, maps), maps.all_distinct(map => map.file)
   claim names_shared_once(repeats, maps)
