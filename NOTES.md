@@ -1,7 +1,7 @@
 # Notes
 
 ## Open questions about the spec
-- **Are two times less than a microsecond apart the same?** A map's time is kept to the microsecond, and finer digits are dropped. So two maps that differ only in those have one time in the series, and are taken to repeat it. Telling them apart would change the maps' times and order.
+None.
 
 ## Rules that must always hold
 1. A link's cells are listed in order along its path. Each appears once, and shares an edge or a corner with the one before it.
@@ -14,6 +14,9 @@
 8. No attenuation is ever worked out from a rate above 3,000 mm/h. A map that has one is malformed, whether or not a link crosses that cell.
 9. A map is named among the repeated times exactly when another map of the storm has its time, and then only once.
 10. Neither the limit on rain nor a repeated time changes the maps or the series of a folder that has no rate above the limit.
+11. A link's spells cover the period exactly, with no hole or overlap. None is empty, neighbors differ in state, and the three totals add up to the period.
+12. A link is only up while a map that stands for that moment measures it within its margin, and only down while such a map's known rain takes it above.
+13. The outage analysis reads a folder by the same rules as the storm analysis, and returns the same map summaries and repeated times.
 
 ## Other rules
 - Coordinates are kilometres on the plane that a map's origin and cell size are given in, and not column and row numbers. So a link stays where it is when the grid changes between maps.
@@ -31,5 +34,12 @@
 - The maps are the files directly in the folder whose names end in `.rain`, in either case, and don't start with a dot. A folder with none gives empty series.
 - Time order comes from the headers, and not from the names. Maps with the same time are all kept, in the order of their names. Files are opened in the order of their names, so of several bad maps, the first by name is the one reported.
 - A storm lists each time that two or more of its maps have, once, earliest first, with the names of all those maps in the storm's order. Their grids and rates don't matter.
-- Times are the same when they're the same instant, however they're written. A leap second counts as the second after it.
+- Times are the same when they're the same instant, however they're written. A time is kept to the microsecond, and finer digits are dropped. A leap second counts as the second after it.
 - A map may have CR LF line endings, extra spaces or tabs, and blank lines at its end.
+- A margin is finite and more than 0 dB, and a hold is from 1 to 86,400 whole seconds. Other values are rejected.
+- A map stands from its time until the next later map's time, or for the hold if that ends sooner. The period runs from the first map's time to the last one's plus the hold, and any part of it that no map stands for is a gap.
+- A link that's measured is down if its attenuation is more than its margin, and otherwise up. The two are compared before any rounding, so the report can show a peak that looks equal to the margin.
+- A link that crosses missing cells is down if its other cells add up to a finite figure above its margin, and otherwise unknown. It's also unknown off the grid, on an overflow and in a gap.
+- Where maps share a time, those on which a link is unknown are passed over. If the rest disagree, or none is left, it's unknown.
+- A down spell's peak is the highest attenuation that was measured on its maps, at the earliest time if several tie. It's partial if at least one of its maps had the link down without a number. A map that was passed over doesn't make it partial.
+- The caller's plain report ignores a link's ninth number, even one that couldn't be a margin.
