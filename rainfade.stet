@@ -26,8 +26,8 @@ pub data RepeatedTime { time: Moment, files: List<Text> }
 // were given.
 pub data Storm { maps: List<MapSummary>, series: List<Series>, repeated_times: List<RepeatedTime> }
 
-spec fn Storm.is_in_time_order(self) -> Bool {
-  every i in 1..@maps.size { @maps[i - 1].time <= @maps[i].time }
+spec fn are_in_time_order(maps: [MapSummary]) -> Bool {
+  every i in 1..maps.size { maps[i - 1].time <= maps[i].time }
 }
 
 spec fn Storm.has_every_sample(self, links: [Link]) -> Bool {
@@ -71,10 +71,10 @@ spec fn names_shared_once(repeats: [RepeatedTime], maps: [MapSummary]) -> Bool {
     }
 }
 
-// Whether the storm has each map that was listed in the folder exactly once, and no others.
-spec fn Storm.has_every_listed_map(self) -> Bool {
+// Whether `maps` has each map that was listed in the folder exactly once, and no others.
+spec fn has_every_listed_map(maps: [MapSummary]) -> Bool {
   any grants.Readable.list_names(_, place) returned names {
-    place == "." and is_permutation(@maps.map(map => map.file), names.filter(names_a_map))
+    place == "." and is_permutation(maps.map(map => map.file), names.filter(names_a_map))
   }
 }
 
@@ -140,19 +140,18 @@ Problem is Shown {
   }
 }
 
-// What's kept of a map once it has been traced: a reading for each link.
-data TracedMap { summary: MapSummary, readings: List<Reading> }
+// What's kept of a map once it has been traced: a result for each link.
+data TracedMap<T: Owned> { summary: MapSummary, results: List<T> }
 
-spec fn TracedMap.is_true_to_file(self, links: [Link], top_cells: Size) -> Bool {
-  any rain_map.parse(contents) returned map {
-    was_read(@summary.file, contents) and @is_traced_on(map, links, top_cells)
-  }
-}
-
-spec fn TracedMap.is_traced_on(self, map: RainMap, links: [Link], top_cells: Size) -> Bool {
-  @summary.describes(map)
-    and @readings.size == links.size
-    and every i, link in links { is_reading_of(@readings[i], link, map, top_cells) }
+spec fn is_traced_on<L, T: Owned>(
+  traced: TracedMap<T>,
+  map: RainMap,
+  links: [L],
+  trace_link: fn(L, RainMap) -> T,
+) -> Bool {
+  traced.summary.describes(map)
+    and traced.results.size == links.size
+    and every i, link in links { identical(traced.results[i], trace_link(link, map)) }
 }
 
 // Traces each link through each `.rain` file in `folder`, and lists up to `top_cells` cells with
@@ -185,7 +184,9 @@ export fn analyze_storm(folder: Str, links: [Link], top_cells: Size) waits -> St
       and after grants.Readable.read(_, _) returned _ { grants.Readable.stat returned some(_) }
   }
 
-  claim if succeeds { result.is_in_time_order() and result.has_every_sample(links) }
+  claim if succeeds {
+    are_in_time_order(result.maps) and result.has_every_sample(links)
+  }
 
   // No shared time goes unreported. No map is named wrongly or twice either, so long as the folder
   // lists no name twice, which the prover doesn't know of a disk.
@@ -196,7 +197,7 @@ export fn analyze_storm(folder: Str, links: [Link], top_cells: Size) waits -> St
 
   // The folder is listed once, and every map in that list is reported.
   claim grants.Readable.list_names.calls.size <= 1
-  claim if succeeds { result.has_every_listed_map() }
+  claim if succeeds { has_every_listed_map(result.maps) }
   claim if succeeds { result.is_true_to_files(top_cells) }
 
   // It looks for a cancel before each map, and fails if it sees one. It never fails without a
@@ -213,32 +214,59 @@ export fn analyze_storm(folder: Str, links: [Link], top_cells: Size) waits -> St
       or grants.Readable.read failed _
       or rain_map.parse failed _)
 
-  analyze_granted(grants.readable(system.any_path(folder)), links, top_cells)
+  traced = trace_folder(folder, links, (link, map) => fade.reading(link, map, top_cells))
+  maps = traced.map(map => map.summary)
+  Storm {
+    maps,
+    series: List.filled_by(links.size, i => Series {
+      link: links[i],
+      samples: traced.map(map => Sample { time: map.summary.time, reading: map.results[i] }),
+    }),
+    repeated_times: repeated_times(maps),
+  }
 }
 
-// Each file is read once, and only one map is in memory at a time. A file's name says nothing about
-// its time, so it's the results that are sorted.
-fn analyze_granted(folder: grants.Readable, links: [Link], top_cells: Size) -> Storm fails Problem {
-  claim if succeeds { result.has_every_listed_map() }
-  claim if succeeds { result.is_true_to_files(top_cells) }
+// Calls `trace_link` for each link on each of the folder's maps, and returns the maps in time
+// order. Each file is read once, and only one map is in memory at a time. A file's name says
+// nothing about its time, so it's the results that are sorted.
+fn trace_folder<L, T: Owned>(
+  path: Str,
+  links: [L],
+  trace_link: fn(L, RainMap) -> T,
+) -> List<TracedMap<T>> fails Problem {
+  claim if succeeds { are_in_time_order(result.map(map => map.summary)) }
+  claim if succeeds { has_every_listed_map(result.map(map => map.summary)) }
+  claim if succeeds {
+    every each in result {
+      any rain_map.parse(contents) returned map {
+        was_read(each.summary.file, contents) and is_traced_on(each, map, links, trace_link)
+      }
+    }
+  }
 
+  folder = grants.readable(system.any_path(path))
   granted = look_up(folder)
   names = folder.list_names(".") catch e { fail unless_canceled(:unreadable_folder(e.reason)) }
   files = names.filter(name => is_map_name(name))
 
-  var traced = List<TracedMap>()
+  var traced = List<TracedMap<T>>()
   for i, file in files {
     invariant traced.map(map => map.summary.file) == files[..i]
-    invariant every map in traced { map.is_true_to_file(links, top_cells) }
+    invariant every each in traced {
+      any rain_map.parse(contents) returned map {
+        was_read(each.summary.file, contents) and is_traced_on(each, map, links, trace_link)
+      }
+    }
+
     invariant must_stop.calls.size >= grants.Readable.read.calls.size
 
     if must_stop() { fail Problem.canceled }
     check_still_leads_to(folder, granted)
-    traced.push(trace_map(file, read_map(folder, file), links, top_cells))
+    traced.push(trace_map(file, read_map(folder, file), links, trace_link))
   }
 
   check_still_leads_to(folder, granted)
-  in_time_order(traced, links)
+  in_time_order(traced)
 }
 
 // Returns the folder that the grant leads to now.
@@ -275,8 +303,13 @@ fn unless_canceled(take problem: Problem) -> Problem {
   if must_stop() { :canceled } else { problem }
 }
 
-fn trace_map(file: Str, map: RainMap, links: [Link], top_cells: Size) -> TracedMap {
-  claim result.summary.file == file and result.is_traced_on(map, links, top_cells)
+fn trace_map<L, T: Owned>(
+  file: Str,
+  map: RainMap,
+  links: [L],
+  trace_link: fn(L, RainMap) -> T,
+) -> TracedMap<T> {
+  claim result.summary.file == file and is_traced_on(result, map, links, trace_link)
 
   TracedMap {
     summary: MapSummary {
@@ -285,35 +318,21 @@ fn trace_map(file: Str, map: RainMap, links: [Link], top_cells: Size) -> TracedM
       grid: map.grid,
       missing_cells: map.missing_cells(),
     },
-    readings: links.map(link => fade.reading(link, map, top_cells)),
+    results: links.map(link => trace_link(link, map)),
   }
 }
 
 // The sort is stable, so maps with the same time stay in the order of their names.
-fn in_time_order(take traced: List<TracedMap>, links: [Link]) -> Storm {
-  claim is_permutation(result.maps.map(map => map.file), (old traced).map(map => map.summary.file))
-  claim result.series.size == links.size
-  claim every j, summary in result.maps {
-    any map in old traced {
-      identical(map.summary, summary) and every i, series in result.series {
-        identical(series.link, links[i])
-          and j < series.samples.size
-          and i < map.readings.size
-          and identical(series.samples[j].reading, map.readings[i])
-      }
-    }
-  }
+fn in_time_order<T: Owned>(take traced: List<TracedMap<T>>) -> List<TracedMap<T>> {
+  claim are_in_time_order(result.map(map => map.summary))
+  claim is_permutation(result, old traced)
+  claim is_permutation(
+    result.map(map => map.summary).map(summary => summary.file),
+    (old traced).map(map => map.summary.file),
+  )
 
   traced.sort_by(map => map.summary.time)
-  maps = traced.map(map => map.summary)
-  Storm {
-    maps,
-    series: List.filled_by(links.size, i => Series {
-      link: links[i],
-      samples: traced.map(map => Sample { time: map.summary.time, reading: map.readings[i] }),
-    }),
-    repeated_times: repeated_times(maps),
-  }
+  traced
 }
 
 fn repeated_times(maps: [MapSummary]) -> List<RepeatedTime> {
