@@ -95,6 +95,19 @@ pub fn reading(link: Link, map: RainMap, top_cells: Size) -> Reading {
   :measured(Fade { attenuation_db, top_cells: largest(contributions, top_cells) })
 }
 
+// Adds up just the cells that have a rate, or returns none if the link leaves the grid. If any are
+// missing, this is only the least that the link can have lost, so it's never reported.
+pub fn known_db(link: Link, map: RainMap) -> F64? {
+  var contributions = List<Contribution>()
+  for crossing in try grid.trace_path(map.grid, link.from, link.to) {
+    if crossing.length_km > 0.0 and map.rate(crossing.cell) is some(rate) {
+      contributions.push(contribution(link, crossing, rate))
+    }
+  }
+
+  contributions.sum(each => each.attenuation_db)
+}
+
 spec fn lacks_rain(crossing: Crossing, map: RainMap) -> Bool {
   map.grid.has(crossing.cell) and crossing.length_km > 0.0 and map.rate(crossing.cell) is none
 }
