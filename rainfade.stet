@@ -1,4 +1,5 @@
-// Works out how much microwave links faded during a storm, from a folder of rain maps.
+// Works out how much microwave links faded during a storm, and when that took them down, from a
+// folder of rain maps.
 
 part rainfade_proof
 
@@ -9,7 +10,10 @@ import tasks
 
 import ./src/fade { Link, Reading }
 import ./src/grid { Grid }
+import ./src/margin { LinkMargin }
 import ./src/rain_map { Expected, RainMap }
+import ./src/spell { History, Observation }
+import ./src/timeline { Gap, Hold }
 
 // A map that was read. It's flagged as incomplete if `missing_cells` isn't 0.
 pub data MapSummary { file: Text, time: Moment, grid: Grid, missing_cells: Size }
@@ -25,6 +29,15 @@ pub data RepeatedTime { time: Moment, files: List<Text> }
 // The maps and the repeated times are in time order, and the series are in the order that the links
 // were given.
 pub data Storm { maps: List<MapSummary>, series: List<Series>, repeated_times: List<RepeatedTime> }
+
+// The maps and the repeated times are those of a `Storm`. The gaps are in time order, and the
+// histories are in the order that the links were given.
+pub data Outages {
+  maps: List<MapSummary>,
+  repeated_times: List<RepeatedTime>,
+  gaps: List<Gap>,
+  histories: List<History>,
+}
 
 spec fn are_in_time_order(maps: [MapSummary]) -> Bool {
   every i in 1..maps.size { maps[i - 1].time <= maps[i].time }
@@ -223,6 +236,24 @@ export fn analyze_storm(folder: Str, links: [Link], top_cells: Size) waits -> St
       samples: traced.map(map => Sample { time: map.summary.time, reading: map.results[i] }),
     }),
     repeated_times: repeated_times(maps),
+  }
+}
+
+// Says when each link was down, up or unknown. A map stands from its time until the next later
+// map's, or for `hold_seconds` if that ends sooner. It reads `folder` as `analyze_storm` does, and
+// fails in the same ways.
+export fn analyze_outages(folder: Str, links: [LinkMargin], hold_seconds: Hold) waits -> Outages
+    fails Problem {
+  traced = trace_folder(folder, links, (link, map) => margin.finding(link, map))
+  maps = traced.map(map => map.summary)
+  Outages {
+    maps,
+    repeated_times: repeated_times(maps),
+    gaps: timeline.gaps(timeline.slots(maps.map(map => map.time), hold_seconds)),
+    histories: List.filled_by(links.size, i => {
+      seen = traced.map(map => Observation { time: map.summary.time, finding: map.results[i] })
+      spell.history(links[i], seen, hold_seconds)
+    }),
   }
 }
 

@@ -313,3 +313,169 @@ test "whenever and however the folder is replaced, a series is from one storm" {
     )
   })
 }
+
+// Outages.
+
+fn with_margin(take plain: Link = short_link()) -> LinkMargin {
+  LinkMargin { link: plain, margin_db: 10.0 }
+}
+
+// Saves a map for each time and row, with names that sort against their order.
+fn save_maps(maps: [(Str, Str)]) {
+  for i, map in maps { save_map("{9 - i}.rain", "{map.0}:00Z", [map.1]) }
+}
+
+fn clock(moment: Moment) -> Text {
+  "{moment}".trim_prefix("2027-01-07T").trim_suffix(":00.000Z")
+}
+
+fn spells_of(history: History) -> List<Text> {
+  history.spells.map(each => {
+    var text = "{each.state.name} {clock(each.start)}-{clock(each.end)}"
+    if each.peak is some(peak) { text.add(", {peak.attenuation_db} dB at {clock(peak.time)}") }
+    if each.is_partial { text.add(", partial") }
+    text
+  })
+}
+
+fn gaps_of(outages: Outages) -> List<Text> {
+  outages.gaps.map(gap => "{clock(gap.start)}-{clock(gap.end)}")
+}
+
+fn totals(history: History) -> (Duration, Duration, Duration) {
+  (history.down, history.up, history.unknown)
+}
+
+test "a link is down while it loses more than its margin, and peaks at the first of a tie" {
+  save_maps([
+    ("12:00", "4 6"),
+    ("12:05", "6 6"),
+    ("12:10", "9 6"),
+    ("12:15", "6 9"),
+    ("12:20", "0 0"),
+  ])
+
+  outages = analyze_outages("maps", [with_margin()], 300)
+  expect spells_of(outages.histories[0])
+    == ["up 12:00-12:05", "down 12:05-12:20, 15 dB at 12:10", "up 12:20-12:25"]
+  expect totals(outages.histories[0]) == (15m, 10m, 0m)
+  expect outages.gaps == []
+}
+
+test "a lost map leaves a gap, unless the hold covers it" {
+  save_maps([("12:00", "6 6"), ("12:02", "7 6"), ("12:20", "8 6")])
+
+  outages = analyze_outages("maps", [with_margin()], 300)
+  expect gaps_of(outages) == ["12:07-12:20"]
+  expect spells_of(outages.histories[0]) == [
+    "down 12:00-12:07, 13 dB at 12:02",
+    "unknown 12:07-12:20",
+    "down 12:20-12:25, 14 dB at 12:20",
+  ]
+  expect analyze_outages("maps", [], 300).gaps == outages.gaps
+
+  held = analyze_outages("maps", [with_margin()], 1080)
+  expect held.gaps == []
+  expect spells_of(held.histories[0]) == ["down 12:00-12:38, 14 dB at 12:20"]
+}
+
+test "missing cells leave a link unknown, unless its other cells take it down" {
+  save_maps([
+    ("12:00", "10 NA"),
+    ("12:05", "11 NA"),
+    ("12:10", "NA NA"),
+    ("12:15", "6 6"),
+    ("12:20", "NA 50"),
+    ("12:25", "0 NA"),
+  ])
+
+  point = LinkMargin { link: link((0.5, 0.5), (0.5, 0.5)), margin_db: 3.0 }
+  histories = analyze_outages("maps", [with_margin(), point], 300).histories
+  expect histories.map(each => (each.link, each.margin_db))
+    == [(short_link(), 10.0), (point.link, 3.0)]
+  expect spells_of(histories[0]) == [
+    "unknown 12:00-12:05",
+    "down 12:05-12:10, partial",
+    "unknown 12:10-12:15",
+    "down 12:15-12:25, 12 dB at 12:15, partial",
+    "unknown 12:25-12:30",
+  ]
+  expect spells_of(histories[1]) == ["up 12:00-12:30"]
+}
+
+test "maps that share a time have to agree, apart from those that show nothing" {
+  save_maps([
+    ("12:00", "6 6"),
+    ("12:00", "7 7"),
+    ("12:05", "6 6"),
+    ("12:05", "1 1"),
+    ("12:10", "1 1"),
+    ("12:10", "1 NA"),
+    ("12:15", "6 6"),
+  ])
+  save_map(each("0.rain", "z.rain"), "12:15:00Z", ["0 0"], origin: "100 100")
+
+  outages = analyze_outages("maps", [with_margin()], 300)
+  expect spells_of(outages.histories[0]) == [
+    "down 12:00-12:05, 14 dB at 12:00",
+    "unknown 12:05-12:10",
+    "up 12:10-12:15",
+    "down 12:15-12:20, 12 dB at 12:15",
+  ]
+  expect totals(outages.histories[0]) == (10m, 5m, 5m)
+
+  storm = analyze_storm("maps", [], 3)
+  expect (outages.maps, outages.repeated_times) == (storm.maps, storm.repeated_times)
+}
+
+test "overflows and the gap after them make one unknown spell" {
+  save_maps([("12:00", "3000 3000"), ("12:05", "3000 NA"), ("12:15", "0 0")])
+
+  outages = analyze_outages("maps", [with_margin(Link { ..short_link(), alpha: 100.0 })], 300)
+  expect gaps_of(outages) == ["12:10-12:15"]
+  expect spells_of(outages.histories[0]) == ["unknown 12:00-12:15", "up 12:15-12:20"]
+}
+
+test "a folder with no maps gives no gaps, no spells and totals of zero" {
+  Fs.write_file("maps/notes.txt", "dry all day")
+  outages = analyze_outages("maps", [with_margin()], 86_400)
+  expect outages.maps == [] and outages.gaps == [] and outages.histories[0].spells == []
+  expect totals(outages.histories[0]) == (0s, 0s, 0s)
+}
+
+test "a missing folder or a bad map fails the outage analysis too" {
+  expect analyze_outages("maps", [with_margin()], 300) fails :unreadable_folder(:missing)
+  save_map("a.rain", "12:00:00Z", ["0 9999"])
+  expect analyze_outages("maps", [with_margin()], 300) fails :bad_map("a.rain", 6, :rain_rate)
+}
+
+test "whatever the disk does, the spells are whole or the call fails" {
+  save_three_maps()
+  simulate(() => {
+    outages = analyze_outages("maps", [with_margin()], 60) catch problem {
+      expect problem is :unreadable_folder(_) | :unreadable_map(_, _)
+      return
+    }
+
+    expect spells_of(outages.histories[0]) == ["up 12:01-12:04"]
+  })
+}
+
+test "an outage analysis fails if it's canceled, or its folder is replaced" {
+  save_three_maps()
+  save_other_storm()
+  point_latest_at("maps")
+
+  with Fs = SlowListing {} {
+    _ = tasks.within(1ms, () => { expect analyze_outages("latest", [], 60) fails :canceled })
+    _ = tasks.all(
+      () => {
+        expect analyze_outages("latest", [with_margin()], 60) fails :folder_replaced
+      },
+      () => {
+        _ = tasks.sleep(1ms)
+        point_latest_at("other")
+      },
+    )
+  }
+}

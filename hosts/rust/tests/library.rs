@@ -9,7 +9,7 @@ use std::pin::Pin;
 use std::sync::Arc;
 use std::task::{Context, Wake};
 use std::{fs, process, thread};
-use stet_rainfade::stet::{block_on, Error, ErrorKind};
+use stet_rainfade::stet::{block_on, Error, ErrorKind, Micros};
 use stet_rainfade::*;
 
 /// Returns an empty folder, whose parent also belongs to this test.
@@ -71,6 +71,10 @@ fn a_symbolic_link_cannot_lead_out_of_the_folder() {
     for target in [&outside, Path::new("../private.rain"), Path::new("up/private.rain")] {
         symlink(target, folder.join("a.rain")).unwrap();
         assert_eq!(unreadable(&folder), ("a.rain".into(), SystemFsError::Denied));
+        assert!(matches!(
+            outages(&folder, 10.0, 300),
+            Err(Error::Failed(Problem::UnreadableMap { reason: SystemFsError::Denied, .. }))
+        ));
         fs::remove_file(folder.join("a.rain")).unwrap();
     }
 }
@@ -127,6 +131,29 @@ fn an_impossible_link_is_rejected() {
             Err(Error::Call(error)) => assert_eq!(error.kind, ErrorKind::InvalidArgument),
             other => panic!("expected a rejection, and got {other:?}"),
         }
+    }
+}
+
+fn outages(folder: &Path, margin_db: f64, hold_seconds: i64) -> Result<Outages, Error<Problem>> {
+    let links = [LinkMargin { link: unit_link(), margin_db }];
+    block_on(analyze_outages(folder.to_str().unwrap(), &links, hold_seconds))
+}
+
+#[test]
+fn an_impossible_hold_or_margin_is_rejected() {
+    let folder = new_folder("rejected_outages");
+    write_map(folder.join("a.rain"), 0, 1, 12.0);
+    let bad_margins = [0.0, -3.0, f64::INFINITY, f64::NAN].map(|margin_db| (margin_db, 300));
+    for (margin_db, hold_seconds) in [(10.0, 0), (10.0, 86_401)].into_iter().chain(bad_margins) {
+        match outages(&folder, margin_db, hold_seconds) {
+            Err(Error::Call(error)) => assert_eq!(error.kind, ErrorKind::InvalidArgument),
+            other => panic!("expected a rejection, and got {other:?}"),
+        }
+    }
+
+    for hold_seconds in [1, 86_400] {
+        let history = &outages(&folder, 10.0, hold_seconds).unwrap().histories[0];
+        assert_eq!(history.down, Micros::from_secs(hold_seconds));
     }
 }
 
