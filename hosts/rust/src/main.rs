@@ -1,21 +1,33 @@
-//! Prints how much each link faded during a storm: `storm-report MAP_FOLDER LINKS_FILE`.
+//! Prints how much each link faded during a storm, or with `--outages`, when each was down.
+
+mod outage_report;
 
 use std::error::Error;
+use std::ffi::{OsStr, OsString};
 use std::io::{self, BufWriter, Write};
-use std::path::{Path, PathBuf};
+use std::path::Path;
 use std::process::ExitCode;
 use std::{env, fs};
-use stet_rainfade::{analyze_storm, stet, Cell, Link, Point, Reading, Storm};
+use stet_rainfade::{analyze_outages, analyze_storm, stet};
+use stet_rainfade::{Cell, Link, LinkMargin, MapSummary, Point, Reading, RepeatedTime, Storm};
 
 const TOP_CELLS: usize = 3;
 
 fn main() -> ExitCode {
-    let args: Vec<PathBuf> = env::args_os().skip(1).map(PathBuf::from).collect();
-    let [folder, links_file] = args.as_slice() else {
-        eprintln!("usage: storm-report MAP_FOLDER LINKS_FILE");
-        return ExitCode::from(2);
+    let args: Vec<OsString> = env::args_os().skip(1).collect();
+    let outcome = match args.as_slice() {
+        [option, hold, folder, links_file] if option == "--outages" => {
+            report_outages(hold, folder.as_ref(), links_file.as_ref())
+        }
+        [folder, links_file] if folder != "--outages" => {
+            report_fades(folder.as_ref(), links_file.as_ref())
+        }
+        _ => {
+            eprintln!("usage: storm-report [--outages HOLD] MAP_FOLDER LINKS_FILE");
+            return ExitCode::from(2);
+        }
     };
-    match run(folder, links_file) {
+    match outcome {
         Ok(()) => ExitCode::SUCCESS,
         Err(error) => {
             eprintln!("storm-report: {error}");
@@ -24,52 +36,86 @@ fn main() -> ExitCode {
     }
 }
 
-fn run(folder: &Path, links_file: &Path) -> Result<(), Box<dyn Error>> {
-    let folder =
-        folder.to_str().ok_or_else(|| format!("{}: the path isn't UTF-8", folder.display()))?;
+fn report_fades(folder: &Path, links_file: &Path) -> Result<(), Box<dyn Error>> {
+    let folder = as_text(folder)?;
     let links =
-        read_links(links_file).map_err(|error| format!("{}: {error}", links_file.display()))?;
+        read_links(links_file, "NAME X1 Y1 X2 Y2 GHZ K ALPHA", |line| Some(parse_link(line)?.0))?;
 
     // A program that has an executor would `.await` this instead.
     let storm = stet::block_on(analyze_storm(folder, &links, TOP_CELLS))?;
-    if storm.maps.is_empty() {
-        return Err(format!("there are no .rain files in {folder}").into());
-    }
 
-    let mut out = BufWriter::new(io::stdout().lock());
-    write_report(&mut out, &storm)?;
+    let mut out = begin_report(folder, &storm.maps, &storm.repeated_times)?;
+    write_series(&mut out, &storm)?;
     Ok(out.flush()?)
 }
 
+fn report_outages(hold: &OsStr, folder: &Path, links_file: &Path) -> Result<(), Box<dyn Error>> {
+    let hold_seconds = (hold.to_str().and_then(|hold| hold.parse().ok()))
+        .filter(|seconds| (1..=86_400).contains(seconds))
+        .ok_or("the hold must be a whole number of seconds from 1 to 86,400")?;
+    let folder = as_text(folder)?;
+    let links = read_links(links_file, "NAME X1 Y1 X2 Y2 GHZ K ALPHA MARGIN", |line| {
+        let (link, margin_db) = parse_link(line)?;
+        Some(LinkMargin { link, margin_db: margin_db? })
+    })?;
+
+    let outages = stet::block_on(analyze_outages(folder, &links, hold_seconds))?;
+
+    let mut out = begin_report(folder, &outages.maps, &outages.repeated_times)?;
+    outage_report::write(&mut out, &outages)?;
+    Ok(out.flush()?)
+}
+
+fn as_text(folder: &Path) -> Result<&str, String> {
+    folder.to_str().ok_or_else(|| format!("{}: the path isn't UTF-8", folder.display()))
+}
+
 /// Reads a link from each line that isn't blank or a `#` comment.
-fn read_links(file: &Path) -> Result<Vec<Link>, Box<dyn Error>> {
+fn read_links<T>(file: &Path, form: &str, parse: fn(&str) -> Option<T>) -> Result<Vec<T>, String> {
+    let text = fs::read_to_string(file).map_err(|error| format!("{}: {error}", file.display()))?;
     let mut links = Vec::new();
-    for (index, line) in fs::read_to_string(file)?.lines().enumerate() {
+    for (index, line) in text.lines().enumerate() {
         if line.trim().is_empty() || line.trim_start().starts_with('#') {
             continue;
         }
-        let expected = || format!("line {}: expected NAME X1 Y1 X2 Y2 GHZ K ALPHA", index + 1);
-        links.push(parse_link(line).ok_or_else(expected)?);
+        let expected = || format!("{}: line {}: expected {form}", file.display(), index + 1);
+        links.push(parse(line).ok_or_else(expected)?);
     }
     Ok(links)
 }
 
-fn parse_link(line: &str) -> Option<Link> {
+/// Returns the link, and its margin if the line has one.
+fn parse_link(line: &str) -> Option<(Link, Option<f64>)> {
     let mut words = line.split_whitespace();
     let name = words.next()?.to_string();
-    let numbers: Vec<f64> = words.map(|word| word.parse().ok()).collect::<Option<_>>()?;
+    let mut numbers: Vec<f64> = words.map(|word| word.parse().ok()).collect::<Option<_>>()?;
+    let margin_db = if numbers.len() == 8 { numbers.pop() } else { None };
     let [x1, y1, x2, y2, frequency_ghz, k, alpha] = numbers.try_into().ok()?;
     let (from, to) = (Point { x: x1, y: y1 }, Point { x: x2, y: y2 });
-    Some(Link { name, from, to, frequency_ghz, k, alpha })
+    Some((Link { name, from, to, frequency_ghz, k, alpha }, margin_db))
 }
 
-fn write_report(out: &mut impl Write, storm: &Storm) -> Result<(), Box<dyn Error>> {
-    for map in storm.maps.iter().filter(|map| map.missing_cells > 0) {
+/// Writes the lines that both reports begin with, and returns where to write the rest.
+fn begin_report(
+    folder: &str,
+    maps: &[MapSummary],
+    repeated_times: &[RepeatedTime],
+) -> Result<impl Write, Box<dyn Error>> {
+    if maps.is_empty() {
+        return Err(format!("there are no .rain files in {folder}").into());
+    }
+
+    let mut out = BufWriter::new(io::stdout().lock());
+    for map in maps.iter().filter(|map| map.missing_cells > 0) {
         writeln!(out, "{} is incomplete (missing cells: {})", map.file, map.missing_cells)?;
     }
-    for repeated in &storm.repeated_times {
+    for repeated in repeated_times {
         writeln!(out, "maps with the same time: {}", repeated.files.join(", "))?;
     }
+    Ok(out)
+}
+
+fn write_series(out: &mut impl Write, storm: &Storm) -> Result<(), Box<dyn Error>> {
     for series in &storm.series {
         writeln!(out, "{}, {} GHz", series.link.name, series.link.frequency_ghz)?;
         for sample in &series.samples {

@@ -7,6 +7,8 @@ use std::os::unix::fs::symlink;
 use std::path::{Path, PathBuf};
 use std::process::{Command, Output};
 
+const LINKS: &str = "examples/links.txt";
+
 fn report(args: &[impl AsRef<OsStr>]) -> Output {
     let project = concat!(env!("CARGO_MANIFEST_DIR"), "/../..");
     let mut command = Command::new(env!("CARGO_BIN_EXE_storm-report"));
@@ -26,13 +28,19 @@ fn the_example_storm_is_reported() {
     assert_eq!(String::from_utf8(output.stdout).unwrap(), include_str!("example_report.txt"));
 }
 
-/// Returns a folder of this test's own, with a copy of the example storm.
-fn copy_example(test: &str) -> PathBuf {
+/// Returns an empty folder of this test's own.
+fn new_folder(test: &str) -> PathBuf {
     let folder = Path::new(env!("CARGO_TARGET_TMPDIR")).join(test);
     if folder.exists() {
         fs::remove_dir_all(&folder).unwrap();
     }
     fs::create_dir_all(&folder).unwrap();
+    folder
+}
+
+/// Returns a folder of this test's own, with a copy of the example storm.
+fn copy_example(test: &str) -> PathBuf {
+    let folder = new_folder(test);
     for map in fs::read_dir(concat!(env!("CARGO_MANIFEST_DIR"), "/../../examples/storm")).unwrap() {
         let map = map.unwrap();
         fs::copy(map.path(), folder.join(map.file_name())).unwrap();
@@ -77,7 +85,10 @@ fn a_mark_for_no_data_is_refused_with_the_allowed_range() {
 #[test]
 fn mistakes_are_explained() {
     let failure = |message: &str| (Some(1), format!("storm-report: {message}\n"));
-    assert_eq!(refusal(&[]), (Some(2), "usage: storm-report MAP_FOLDER LINKS_FILE\n".into()));
+    let usage = "usage: storm-report [--outages HOLD] MAP_FOLDER LINKS_FILE\n";
+    for args in [&[][..], &["--outages", "300"], &["--outages", "examples/storm", LINKS]] {
+        assert_eq!(refusal(args), (Some(2), usage.into()));
+    }
     assert_eq!(
         refusal(&["nowhere", "examples/links.txt"]),
         failure("can't list the folder of maps: no such file or folder")
@@ -103,4 +114,125 @@ fn a_path_that_is_not_utf8_is_read_or_explained() {
     let output = report(&[OsStr::from_bytes(b"z\xfcrich"), links.as_os_str()]);
     assert_eq!(output.status.code(), Some(1));
     assert_eq!(output.stderr, "storm-report: z\u{fffd}rich: the path isn't UTF-8\n".as_bytes());
+}
+
+fn printed(args: &[&str]) -> String {
+    let output = report(args);
+    assert!(output.status.success(), "{output:?}");
+    String::from_utf8(output.stdout).unwrap()
+}
+
+/// Writes a links file of this test's own, and returns its path.
+fn links_file(test: &str, text: &str) -> String {
+    let file = format!("{}/{test}.txt", env!("CARGO_TARGET_TMPDIR"));
+    fs::write(&file, text).unwrap();
+    file
+}
+
+/// Reports the outages of a link with a margin of 10 dB, given each map's time and its two cells.
+fn outages_on(test: &str, hold: &str, maps: &[(&str, &str)]) -> String {
+    let folder = new_folder(test);
+    for (i, (time, row)) in maps.iter().enumerate() {
+        let header = "rain-map 1\norigin_km 0 0\ncell_km 1\ndimensions 2 1";
+        fs::write(folder.join(format!("{i}.rain")), format!("{header}\ntime {time}\n{row}\n"))
+            .unwrap();
+    }
+    let links = links_file(test, "short 0 0.5 2 0.5 23 1 1 10\n");
+    printed(&["--outages", hold, folder.to_str().unwrap(), &links])
+}
+
+#[test]
+fn the_example_outages_are_reported() {
+    let text = printed(&["--outages", "300", "examples/storm", LINKS]);
+    assert_eq!(text, include_str!("outage_report.txt"));
+
+    let links = links_file("wider", "valley 0.2 1.5 3.8 1.2 38 0.4001 0.8816 15\n");
+    assert_eq!(
+        printed(&["--outages", "300", "examples/storm", &links]).lines().collect::<Vec<_>>(),
+        [
+            "1200.rain is incomplete (missing cells: 1)",
+            "valley, 38 GHz, margin 15 dB: down 0.0 min, up 10.0 min, unknown 5.0 min",
+            "  unknown 2027-01-07T12:00:00Z to 2027-01-07T12:05:00Z",
+        ]
+    );
+}
+
+#[test]
+fn the_plain_report_ignores_a_ninth_number_or_its_absence() {
+    for margin in ["", "15", "-3"] {
+        let lines = include_str!("../../../examples/links.txt").lines();
+        let text: String =
+            lines.map(|line| format!("{} {margin}\n", line.rsplit_once(' ').unwrap().0)).collect();
+        let links = links_file("ignored", &text);
+        assert_eq!(printed(&["examples/storm", &links]), include_str!("example_report.txt"));
+    }
+}
+
+#[test]
+fn gaps_come_after_the_lines_on_maps_and_a_peak_may_not_be_known() {
+    let maps = [
+        ("2027-01-07T12:00:00Z", "6 6"),
+        ("2027-01-07T12:02:00Z", "7 6"),
+        ("2027-01-07T12:20:00Z", "11 NA"),
+        ("2027-01-07T13:20:00+01:00", "NA NA"),
+    ];
+    assert_eq!(
+        outages_on("gap", "300", &maps).lines().collect::<Vec<_>>(),
+        [
+            "2.rain is incomplete (missing cells: 1)",
+            "3.rain is incomplete (missing cells: 2)",
+            "maps with the same time: 2.rain, 3.rain",
+            "no map from 2027-01-07T12:07:00Z to 2027-01-07T12:20:00Z",
+            "short, 23 GHz, margin 10 dB: down 12.0 min, up 0.0 min, unknown 13.0 min",
+            "  down 2027-01-07T12:00:00Z to 2027-01-07T12:07:00Z, peak 13.00 dB at 2027-01-07T12:02:00Z",
+            "  unknown 2027-01-07T12:07:00Z to 2027-01-07T12:20:00Z",
+            "  down 2027-01-07T12:20:00Z to 2027-01-07T12:25:00Z, peak not known",
+        ]
+    );
+}
+
+#[test]
+fn any_time_is_printed_in_utc_with_six_decimals_or_none() {
+    for (time, start, end) in [
+        ("2027-01-07T12:00:00.25Z", "2027-01-07T12:00:00.250000Z", "2027-01-07T12:00:01.250000Z"),
+        ("2028-03-01T00:59:59+01:00", "2028-02-29T23:59:59Z", "2028-03-01T00:00:00Z"),
+        (
+            "1969-12-31T23:59:59.000001Z",
+            "1969-12-31T23:59:59.000001Z",
+            "1970-01-01T00:00:00.000001Z",
+        ),
+        ("0000-01-01T00:00:00Z", "0000-01-01T00:00:00Z", "0000-01-01T00:00:01Z"),
+        ("9999-12-31T23:59:59Z", "9999-12-31T23:59:59Z", "10000-01-01T00:00:00Z"),
+    ] {
+        assert_eq!(
+            outages_on("times", "1", &[(time, "6 6")]).lines().nth(1).unwrap(),
+            format!("  down {start} to {end}, peak 12.00 dB at {start}")
+        );
+    }
+}
+
+#[test]
+fn mistakes_in_asking_for_outages_are_explained() {
+    let failure = |message: &str| (Some(1), format!("storm-report: {message}\n"));
+    for hold in ["0", "86401", "-5", "1.5", "5m", "", "99999999999999999999"] {
+        assert_eq!(
+            refusal(&["--outages", hold, "examples/storm", LINKS]),
+            failure("the hold must be a whole number of seconds from 1 to 86,400")
+        );
+    }
+    assert_eq!(
+        refusal(&["--outages", "86400", "examples", LINKS]),
+        failure("there are no .rain files in examples")
+    );
+    let links = links_file("bad_margin", "short 0 0.5 2 0.5 23 1 1 -3\n");
+    let (code, message) = refusal(&["--outages", "300", "examples/storm", &links]);
+    assert_eq!(code, Some(1));
+    assert!(message.ends_with("links[0].margin_db: must be finite and more than 0\n"));
+    for ending in ["", "wide", "10 10"] {
+        let links = links_file("no_margin", &format!("\nshort 0 0.5 2 0.5 23 1 1 {ending}\n"));
+        assert_eq!(
+            refusal(&["--outages", "300", "examples/storm", &links]),
+            failure(&format!("{links}: line 2: expected NAME X1 Y1 X2 Y2 GHZ K ALPHA MARGIN"))
+        );
+    }
 }
