@@ -95,6 +95,13 @@ test "a link that crosses missing cells is flagged with them" {
     == :missing_cells([Cell { column: 2, row: 0 }, Cell { column: 0, row: 0 }])
 }
 
+test "the known cells of a link add up without the missing ones" {
+  map = rain_map.parse(map_file(["0 2.5 10 0", "0 12 40 NA", "0 0 5 1"]))
+  valley = Link { ..link((0.2, 1.5), (3.8, 1.2)), k: 0.4001, alpha: 0.8816 }
+  expect known_db(valley, map) is some(db) and db.to_fixed(2) == "13.97"
+  expect known_db(link((2.0, 2.0), (7.0, 2.5)), map) is none
+}
+
 test "a link that leaves the grid is flagged" {
   expect read(link((0.5, 0.5), (2.5, 0.5)), ["NA 1"]) == :off_grid
   expect read(link((2.5, 0.5), (2.5, 0.5)), ["1 1"]) == :off_grid

@@ -244,4 +244,14 @@ fn an_hour_of_national_maps_is_traced_for_thousands_of_links() {
             assert!((total - 15.0 * step as f64).abs() < 1e-9);
         }
     }
+
+    // Each link loses 15 dB more on each map, so it goes down on the eighth.
+    let links: Vec<_> =
+        links.into_iter().map(|link| LinkMargin { link, margin_db: 100.0 }).collect();
+    let outages = block_on(analyze_outages(folder.to_str().unwrap(), &links, 300)).unwrap();
+    assert_eq!(outages.histories.len(), 4000);
+    for history in &outages.histories {
+        assert_eq!((history.up, history.down), (Micros::from_secs(2100), Micros::from_secs(1500)));
+        assert_eq!(history.spells[1].peak.as_ref().unwrap().time, storm.maps[11].time);
+    }
 }
