@@ -249,7 +249,7 @@ export fn analyze_outages(folder: Str, links: [LinkMargin], hold_seconds: Hold) 
   Outages {
     maps,
     repeated_times: repeated_times(maps),
-    gaps: timeline.gaps(timeline.slots(maps.map(map => map.time), hold_seconds)),
+    gaps: timeline.gaps(maps.map(map => map.time), hold_seconds),
     histories: List.filled_by(links.size, i => {
       seen = traced.map(map => Observation { time: map.summary.time, finding: map.results[i] })
       spell.history(links[i], seen, hold_seconds)

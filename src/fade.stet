@@ -56,6 +56,12 @@ pub fn reading(link: Link, map: RainMap, top_cells: Size) -> Reading {
     }
   }
 
+  // That's the same sum that `known_db` gives.
+  claim if traced is some(path) {
+    (if result is :measured(fade) { fade.attenuation_db == known_loss_db(link, path, map) })
+      and if result is :overflow { not known_loss_db(link, path, map).is_finite() }
+  }
+
   // No term of that sum is worked out from rain that can't have fallen.
   claim if traced is some(path) {
     every crossing in path { 0.0 <= rate_in(crossing, map) <= 3000.0 }
@@ -91,6 +97,7 @@ pub fn reading(link: Link, map: RainMap, top_cells: Size) -> Reading {
   attenuation_db = contributions.sum(each => each.attenuation_db)
   prove identical(contributions, losses(link, crossings, map))
   prove identical(attenuation_db, total_db(contributions))
+  proof all_is_known(link, crossings, map)
   if not attenuation_db.is_finite() { return :overflow }
   :measured(Fade { attenuation_db, top_cells: largest(contributions, top_cells) })
 }
@@ -98,17 +105,47 @@ pub fn reading(link: Link, map: RainMap, top_cells: Size) -> Reading {
 // Adds up just the cells that have a rate, or returns none if the link leaves the grid. If any are
 // missing, this is only the least that the link can have lost, so it's never reported.
 pub fn known_db(link: Link, map: RainMap) -> F64? {
+  spec traced = grid.trace_path(map.grid, link.from, link.to)
+
+  claim (result is none) == (traced is none)
+  claim if traced is some(path) and result is some(db) {
+    identical(db, known_loss_db(link, path, map))
+  }
+
+  crossings = try grid.trace_path(map.grid, link.from, link.to)
+
   var contributions = List<Contribution>()
-  for crossing in try grid.trace_path(map.grid, link.from, link.to) {
+  for i, crossing in crossings {
+    invariant identical(contributions, losses(link, known_part(crossings[..i], map), map))
+
     if crossing.length_km > 0.0 and map.rate(crossing.cell) is some(rate) {
       contributions.push(contribution(link, crossing, rate))
     }
   }
 
-  contributions.sum(each => each.attenuation_db)
+  attenuation_db = contributions.sum(each => each.attenuation_db)
+  prove identical(contributions, losses(link, known_part(crossings, map), map))
+  prove identical(attenuation_db, total_db(contributions))
+  attenuation_db
 }
 
-spec fn lacks_rain(crossing: Crossing, map: RainMap) -> Bool {
+pub spec fn known_loss_db(link: Link, path: [Crossing], map: RainMap) -> F64 {
+  total_db(losses(link, known_part(path, map), map))
+}
+
+spec fn known_part(path: [Crossing], map: RainMap) -> [Crossing] {
+  path.filter(crossing => not lacks_rain(crossing, map))
+}
+
+// On a path that has no missing cell, the known loss is all of it.
+proof fn all_is_known(link: Link, path: [Crossing], map: RainMap) {
+  require not any crossing in path { lacks_rain(crossing, map) }
+  claim identical(known_loss_db(link, path, map), total_db(losses(link, path, map)))
+
+  filter_all(path, crossing => not lacks_rain(crossing, map))
+}
+
+pub spec fn lacks_rain(crossing: Crossing, map: RainMap) -> Bool {
   map.grid.has(crossing.cell) and crossing.length_km > 0.0 and map.rate(crossing.cell) is none
 }
 

@@ -1,6 +1,7 @@
 // Decides whether one map's rain takes a link down.
 
 import ./fade { Link, Positive }
+import ./grid
 import ./rain_map { RainMap }
 
 // A link, and how many decibels it can lose before it goes down.
@@ -11,6 +12,22 @@ pub data LinkMargin { link: Link, margin_db: Positive }
 pub type Finding = up | down(F64?) | unknown
 
 pub fn finding(subject: LinkMargin, map: RainMap) -> Finding {
+  spec traced = grid.trace_path(map.grid, subject.link.from, subject.link.to)
+
+  claim if traced is none { result is :unknown }
+
+  // A link is up just when all of its rain is known, and within its margin. It's down just when the
+  // rain that's known takes it above, and it only has a number if that's all of its rain.
+  claim if traced is some(path) {
+    db = fade.known_loss_db(subject.link, path, map)
+    is_whole = not any crossing in path { fade.lacks_rain(crossing, map) }
+    (result is :up) == (is_whole and db.is_finite() and db <= subject.margin_db)
+      and (result is :down(_)) == (db.is_finite() and db > subject.margin_db)
+      and if result is :down(number) {
+        number == if is_whole { some(db) } else { none }
+      }
+  }
+
   LinkMargin { link, margin_db } = subject
   match fade.reading(link, map, 0) {
     :measured(total) if total.attenuation_db > margin_db => :down(total.attenuation_db)

@@ -5,10 +5,10 @@ fn slot(start: Int, end: Int, first: Size, past: Size) -> Slot {
 }
 
 test "a map stands until the next one, or for the hold if that ends sooner" {
-  period = slots([at(0), at(120), at(1200)], 300)
-  expect period
+  times = [at(0), at(120), at(1200)]
+  expect slots(times, 300)
     == [slot(0, 120, 0, 1), slot(120, 420, 1, 2), slot(420, 1200, 2, 2), slot(1200, 1500, 2, 3)]
-  expect gaps(period) == [Gap { start: at(420), end: at(1200) }]
+  expect gaps(times, 300) == [Gap { start: at(420), end: at(1200) }]
 }
 
 test "maps that share a time stand together until the next later one" {
@@ -17,8 +17,8 @@ test "maps that share a time stand together until the next later one" {
 }
 
 test "there's no gap if a map comes just as the hold ends, and one if it's a microsecond late" {
-  expect gaps(slots([at(0), at(300)], 300)) == []
-  expect gaps(slots([at(0), at(300) + 1us], 300)) == [Gap { start: at(300), end: at(300) + 1us }]
+  expect gaps([at(0), at(300)], 300) == []
+  expect gaps([at(0), at(300) + 1us], 300) == [Gap { start: at(300), end: at(300) + 1us }]
 }
 
 test "with no maps there's no period" { expect slots([], 300) == [] }
@@ -30,7 +30,7 @@ test "a second is in a gap exactly when no map came within the hold before it" (
   seconds: List<Second>,
   hold: ShortHold,
 ) {
-  found = gaps(slots(seconds.sorted().map(second => at(second)), hold))
+  found = gaps(seconds.sorted().map(second => at(second)), hold)
   for now in -30..30 {
     is_lost = seconds.any(second => second > now)
       and seconds.any(second => second <= now)
