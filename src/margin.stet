@@ -9,7 +9,7 @@ pub data LinkMargin { link: Link, margin_db: Positive }
 
 // What one map shows of a link. One that's down has its attenuation, unless it crosses missing
 // cells.
-pub type Finding = up | down(F64?) | unknown
+pub type Finding = up | down(Positive?) | unknown
 
 pub fn finding(subject: LinkMargin, map: RainMap) -> Finding {
   spec traced = grid.trace_path(map.grid, subject.link.from, subject.link.to)

@@ -1,5 +1,7 @@
 // Turns what each map shows of one link into its spells up, down and unknown.
 
+part spell_spec, spell_proof
+
 import ./fade { Link, Positive }
 import ./margin { Finding, LinkMargin }
 import ./timeline { Hold, Slot }
@@ -31,7 +33,14 @@ data Run { state: State, slot: Slot }
 
 // `seen` has an observation for each map, in time order.
 pub fn history(subject: LinkMargin, seen: [Observation], hold: Hold) -> History {
-  spells = runs(seen, timeline.slots(seen.map(map => map.time), hold)).map(run => spell(run, seen))
+  proved require timeline.are_orderly(times_of(seen))
+  claim identical(result.link, subject.link) and result.margin_db == subject.margin_db
+  claim result.covers_period(times_of(seen), hold)
+  claim result.adds_up(times_of(seen), hold)
+  claim result.follows(seen, hold)
+
+  spells = runs(seen, hold).map(run => spell(run, seen))
+  proof spells_add_up(spells)
   History {
     link: subject.link,
     margin_db: subject.margin_db,
@@ -42,20 +51,46 @@ pub fn history(subject: LinkMargin, seen: [Observation], hold: Hold) -> History 
   }
 }
 
-fn runs(seen: [Observation], period: [Slot]) -> List<Run> {
+fn runs(seen: [Observation], hold: Hold) -> List<Run> {
+  proved require timeline.are_orderly(times_of(seen))
+  claim (result.size == 0) == (seen.size == 0)
+  claim if seen.size > 0 {
+    result[0].slot.start == seen[0].time
+      and result[result.size - 1].slot.end == seen[seen.size - 1].time + hold * 1s
+  }
+
+  claim are_joined(result)
+  claim every run in result { run.is_right(seen, hold) }
+
+  period = timeline.slots(seen.map(map => map.time), hold)
+
   var found = List<Run>()
-  for slot in period {
+  for i, slot in period {
+    invariant (found.size == 0) == (i == 0)
+    invariant if i > 0 {
+      found[0].slot.start == period[0].start and found[found.size - 1].slot.end == period[i - 1].end
+    }
+
+    invariant are_joined(found)
+    invariant every run in found { run.is_right(seen, hold) }
+
     state = agreed_state(seen[slot.first..slot.past])
-    if found.size > 0 and found[found.size - 1].state == state {
-      edit joined = found[found.size - 1].slot
-      joined.end = slot.end
-      joined.past = slot.past
+    proof slot_has_state(slot, state, seen, hold)
+    run = Run { state, slot }
+    last = found.size - 1
+    if last >= 0 and found[last].state == state {
+      proof joined_is_right(found[last], run, seen, hold)
+      found[last] = found[last].joined(run)
     } else {
-      found.push(Run { state, slot })
+      found.push(run)
     }
   }
 
   found
+}
+
+fn Run.joined(self, next: Run) -> Run {
+  Run { state: @state, slot: Slot { ..@slot, end: next.slot.end, past: next.slot.past } }
 }
 
 // The maps on which the link is unknown are passed over.
@@ -66,7 +101,18 @@ fn agreed_state(maps: [Observation]) -> State {
 }
 
 fn spell(run: Run, seen: [Observation]) -> Spell {
+  proved require timeline.are_orderly(times_of(seen)) and run.slot.holds_its_maps(times_of(seen))
+  claim result.state == run.state and result.start == run.slot.start and result.end == run.slot.end
+  claim result.has_its_peak(seen)
+
   maps = seen[run.slot.first..run.slot.past]
+  prove every map in maps { run.slot.start <= map.time < run.slot.end }
+  prove every j, map in seen {
+    if run.slot.start <= map.time < run.slot.end {
+      run.slot.first <= j < run.slot.past and identical(maps[j - run.slot.first], map)
+    }
+  }
+
   is_down = run.state is :down
   Spell {
     state: run.state,
@@ -78,8 +124,16 @@ fn spell(run: Run, seen: [Observation]) -> Spell {
 }
 
 fn peak(maps: [Observation]) -> Peak? {
+  proved require every i in 0..maps.size {
+    every j in 0..i { maps[j].time <= maps[i].time }
+  }
+
+  claim is_peak_of(result, maps)
+
   var highest: Peak? = none
-  for map in maps {
+  for i, map in maps {
+    invariant is_peak_of(highest, maps[..i])
+
     :down(some(attenuation_db)) = map.finding else continue
     if highest is some(earlier) and earlier.attenuation_db >= attenuation_db { continue }
     highest = Peak { attenuation_db, time: map.time }
@@ -89,8 +143,14 @@ fn peak(maps: [Observation]) -> Peak? {
 }
 
 fn time_spent(spells: [Spell], state: State) -> Duration {
+  proved require are_in_a_row(spells)
+  claim result.micros() == micros_in(spells, state)
+
   var total = 0s
-  for each in spells {
+  for i, each in spells {
+    invariant total.micros() == micros_in(spells[..i], state)
+    invariant 0s <= total <= if i == 0 { 0s } else { spells[i - 1].end - spells[0].start }
+
     if each.state == state { total += each.end - each.start }
   }
 
