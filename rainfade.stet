@@ -10,7 +10,7 @@ import tasks
 
 import ./src/fade { Link, Reading }
 import ./src/grid { Grid }
-import ./src/margin { LinkMargin }
+import ./src/margin { Finding, LinkMargin }
 import ./src/rain_map { Expected, RainMap }
 import ./src/spell { History, Observation }
 import ./src/timeline { Gap, Hold }
@@ -41,6 +41,18 @@ pub data Outages {
 
 spec fn are_in_time_order(maps: [MapSummary]) -> Bool {
   every i in 1..maps.size { maps[i - 1].time <= maps[i].time }
+}
+
+spec fn times_of(maps: [MapSummary]) -> [Moment] { maps.map(map => map.time) }
+
+// Whether each link has a history, whose spells and totals account for the whole period.
+spec fn Outages.accounts_for_period(self, links: [LinkMargin], hold: Hold) -> Bool {
+  @histories.size == links.size and every i, history in @histories {
+    identical(history.link, links[i].link)
+      and history.margin_db == links[i].margin_db
+      and history.covers_period(times_of(@maps), hold)
+      and history.adds_up(times_of(@maps), hold)
+  }
 }
 
 spec fn Storm.has_every_sample(self, links: [Link]) -> Bool {
@@ -107,6 +119,22 @@ spec fn Storm.is_true_to_files(self, top_cells: Size) -> Bool {
   }
 }
 
+// Whether `seen` has each map's time, and the link's state on what that map's own file held.
+spec fn is_seen_in_files(seen: [Observation], subject: LinkMargin, maps: [MapSummary]) -> Bool {
+  seen.size == maps.size and every j, summary in maps {
+    any rain_map.parse(contents) returned map {
+      was_read(summary.file, contents)
+        and summary.describes(map)
+        and seen[j].time == summary.time
+        and is_finding_of(seen[j].finding, subject, map)
+    }
+  }
+}
+
+spec fn is_finding_of(finding: Finding, subject: LinkMargin, map: RainMap) -> Bool {
+  margin.finding(subject, map) returns _ and identical(finding, margin.finding(subject, map))
+}
+
 spec fn was_read(file: Str, contents: [u8]) -> Bool {
   any grants.Readable.read(_, name) returned bytes { name == file and bytes == contents }
 }
@@ -131,6 +159,16 @@ spec fn was_replaced() -> Bool {
       first is some(a) and second is some(b) and (a.device, a.inode) != (b.device, b.inode)
     }
   }
+}
+
+spec fn had_cause_to_fail() -> Bool {
+  must_stop returned true
+    or grants.Readable.stat failed _
+    or grants.Readable.stat returned none
+    or was_replaced()
+    or grants.Readable.list_names failed _
+    or grants.Readable.read failed _
+    or rain_map.parse failed _
 }
 
 pub type Problem =
@@ -218,14 +256,7 @@ export fn analyze_storm(folder: Str, links: [Link], top_cells: Size) waits -> St
   claim before grants.Readable.read(_, _) { must_stop.calls.size > grants.Readable.read.calls.size }
   claim (fails :canceled) == (must_stop returned true)
   claim (fails :folder_replaced) == was_replaced()
-  claim fails
-    == (must_stop returned true
-      or grants.Readable.stat failed _
-      or grants.Readable.stat returned none
-      or was_replaced()
-      or grants.Readable.list_names failed _
-      or grants.Readable.read failed _
-      or rain_map.parse failed _)
+  claim fails == had_cause_to_fail()
 
   traced = trace_folder(folder, links, (link, map) => fade.reading(link, map, top_cells))
   maps = traced.map(map => map.summary)
@@ -244,17 +275,117 @@ export fn analyze_storm(folder: Str, links: [Link], top_cells: Size) waits -> St
 // fails in the same ways.
 export fn analyze_outages(folder: Str, links: [LinkMargin], hold_seconds: Hold) waits -> Outages
     fails Problem {
+  // These are the claims that `analyze_storm` makes about the folder, which are explained there.
+  claim never uses files except [
+    grants.Readable.stat,
+    grants.Readable.list_names,
+    grants.Readable.read,
+  ]
+
+  claim before grants.Readable.stat(grant, place) { is_grant_for(grant, folder) and place == "." }
+  claim before grants.Readable.list_names(grant, _) {
+    is_grant_for(grant, folder) and grants.Readable.stat returned some(_)
+  }
+
+  claim before grants.Readable.read(grant, file) {
+    is_grant_for(grant, folder)
+      and names_a_map(file)
+      and not was_replaced()
+      and grants.Readable.stat.calls.size > grants.Readable.read.calls.size + 1
+      and must_stop.calls.size > grants.Readable.read.calls.size
+  }
+
+  claim if succeeds {
+    not was_replaced()
+      and after grants.Readable.read(_, _) returned _ { grants.Readable.stat returned some(_) }
+  }
+
+  claim grants.Readable.list_names.calls.size <= 1
+  claim (fails :canceled) == (must_stop returned true)
+  claim (fails :folder_replaced) == was_replaced()
+  claim fails == had_cause_to_fail()
+  claim if succeeds {
+    are_in_time_order(result.maps) and has_every_listed_map(result.maps)
+  }
+
+  claim if succeeds { are_repeats_of(result.repeated_times, result.maps) }
+  claim if succeeds and result.maps.all_distinct(map => map.file) {
+    names_shared_once(result.repeated_times, result.maps)
+  }
+
+  claim if succeeds {
+    every summary in result.maps {
+      any rain_map.parse(contents) returned map {
+        was_read(summary.file, contents) and summary.describes(map)
+      }
+    }
+  }
+
+  // The gaps, and each link's spells and totals, account for the period.
+  claim if succeeds {
+    timeline.are_gaps_of(result.gaps, times_of(result.maps), hold_seconds)
+  }
+
+  claim if succeeds { result.accounts_for_period(links, hold_seconds) }
+
+  // Each link's states and peaks come from what the files held.
+  claim if succeeds {
+    every i, subject in links {
+      any seen: List<Observation> {
+        is_seen_in_files(seen, subject, result.maps)
+          and i < result.histories.size
+          and result.histories[i].follows(seen, hold_seconds)
+      }
+    }
+  }
+
   traced = trace_folder(folder, links, (link, map) => margin.finding(link, map))
+  prove every each in traced {
+    any rain_map.parse(contents) returned map {
+      was_read(each.summary.file, contents)
+        and each.summary.describes(map)
+        and every i, subject in links {
+          i < each.results.size and is_finding_of(each.results[i], subject, map)
+        }
+    }
+  }
+
+  outages = outages_of(traced, links, hold_seconds)
+  prove every i, subject in links { is_seen_in_files(seen_by(traced, i), subject, outages.maps) }
+  outages
+}
+
+fn outages_of(traced: [TracedMap<Finding>], links: [LinkMargin], hold: Hold) -> Outages {
+  proved require are_in_time_order(traced.map(map => map.summary))
+  proved require every map in traced {
+    map.summary.time.ms() < 1 << 48 and map.results.size == links.size
+  }
+
+  claim identical(result.maps, traced.map(map => map.summary))
+  claim are_repeats_of(result.repeated_times, result.maps)
+  claim if result.maps.all_distinct(map => map.file) {
+    names_shared_once(result.repeated_times, result.maps)
+  }
+
+  claim timeline.are_gaps_of(result.gaps, times_of(result.maps), hold)
+  claim result.accounts_for_period(links, hold)
+  claim every i in 0..links.size { result.histories[i].follows(seen_by(traced, i), hold) }
+
   maps = traced.map(map => map.summary)
+  prove timeline.are_orderly(times_of(maps))
+  prove every i in 0..links.size { spell.times_of(seen_by(traced, i)) == times_of(maps) }
   Outages {
     maps,
     repeated_times: repeated_times(maps),
-    gaps: timeline.gaps(maps.map(map => map.time), hold_seconds),
-    histories: List.filled_by(links.size, i => {
-      seen = traced.map(map => Observation { time: map.summary.time, finding: map.results[i] })
-      spell.history(links[i], seen, hold_seconds)
-    }),
+    gaps: timeline.gaps(maps.map(map => map.time), hold),
+    histories: List.filled_by(links.size, i => spell.history(links[i], seen_by(traced, i), hold)),
   }
+}
+
+fn seen_by(traced: [TracedMap<Finding>], link: Size) -> List<Observation> {
+  proved require every map in traced { link < map.results.size }
+
+  traced.map(map => Observation { time: map.summary.time, finding: map.results[link] })
 }
 
 // Calls `trace_link` for each link on each of the folder's maps, and returns the maps in time
@@ -265,6 +396,9 @@ fn trace_folder<L, T: Owned>(
   links: [L],
   trace_link: fn(L, RainMap) -> T,
 ) -> List<TracedMap<T>> fails Problem {
+  claim (fails :canceled) == (must_stop returned true)
+  claim (fails :folder_replaced) == was_replaced()
+  claim fails == had_cause_to_fail()
   claim if succeeds { are_in_time_order(result.map(map => map.summary)) }
   claim if succeeds { has_every_listed_map(result.map(map => map.summary)) }
   claim if succeeds {
@@ -290,6 +424,7 @@ fn trace_folder<L, T: Owned>(
     }
 
     invariant must_stop.calls.size >= grants.Readable.read.calls.size
+    invariant grants.Readable.stat.calls.size > grants.Readable.read.calls.size
 
     if must_stop() { fail Problem.canceled }
     check_still_leads_to(folder, granted)

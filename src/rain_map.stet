@@ -11,6 +11,8 @@ pub type RainRate = F64 where 0.0 <= it <= 3000.0
 // `rates` holds the rows one after another, with none for a missing cell.
 pub type RainMap { pub readonly time: Moment, pub readonly grid: Grid, rates: List<RainRate?> }
   where rates.size == i128(grid.columns) * i128(grid.rows)
+  // A timestamp's year has four digits, which leaves plenty of room to add a hold.
+  claim @time.ms() < 1 << 48
 
 // What a map should have had, at the line where reading it stopped.
 pub table Expected | description: Str {
