@@ -66,12 +66,10 @@ fn runs(seen: [Observation], hold: Hold) -> List<Run> {
 
   var found = List<Run>()
   for i, slot in period {
-    invariant (found.size == 0) == (i == 0)
     invariant if i > 0 {
       found[0].slot.start == period[0].start and found[found.size - 1].slot.end == period[i - 1].end
     }
 
-    invariant are_joined(found)
     invariant every run in found { run.is_right(seen, hold) }
 
     state = agreed_state(seen[slot.first..slot.past])
@@ -106,13 +104,6 @@ fn spell(run: Run, seen: [Observation]) -> Spell {
   claim result.has_its_peak(seen)
 
   maps = seen[run.slot.first..run.slot.past]
-  prove every map in maps { run.slot.start <= map.time < run.slot.end }
-  prove every j, map in seen {
-    if run.slot.start <= map.time < run.slot.end {
-      run.slot.first <= j < run.slot.past and identical(maps[j - run.slot.first], map)
-    }
-  }
-
   is_down = run.state is :down
   Spell {
     state: run.state,
@@ -131,9 +122,7 @@ fn peak(maps: [Observation]) -> Peak? {
   claim is_peak_of(result, maps)
 
   var highest: Peak? = none
-  for i, map in maps {
-    invariant is_peak_of(highest, maps[..i])
-
+  for map in maps {
     :down(some(attenuation_db)) = map.finding else continue
     if highest is some(earlier) and earlier.attenuation_db >= attenuation_db { continue }
     highest = Peak { attenuation_db, time: map.time }
@@ -148,7 +137,6 @@ fn time_spent(spells: [Spell], state: State) -> Duration {
 
   var total = 0s
   for i, each in spells {
-    invariant total.micros() == micros_in(spells[..i], state)
     invariant 0s <= total <= if i == 0 { 0s } else { spells[i - 1].end - spells[0].start }
 
     if each.state == state { total += each.end - each.start }

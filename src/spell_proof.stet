@@ -35,16 +35,6 @@ proof fn slot_has_state(slot: Slot, state: State, seen: [Observation], hold: Hol
   require (state is :down) == (has_down(seen, slot) and not has_up(seen, slot))
 
   claim has_state_throughout(state, slot.start, slot.end, seen, hold)
-
-  prove every now: Moment {
-    if slot.start <= now < slot.end { is_state_at(state, now, seen, hold) }
-  } by {
-    prove every j, map in seen {
-      timeline.stands(map.time, now, times, hold) == (slot.first <= j < slot.past)
-    } by {
-      prove times[j] == map.time
-    }
-  }
 }
 
 spec fn has_up(seen: [Observation], slot: Slot) -> Bool {

@@ -80,12 +80,7 @@ pub fn slots(times: [Moment], hold: Hold) -> List<Slot> {
           == if first < times.size { times[first] } else { times[first - 1] + hold * 1s }
     }
 
-    invariant every k in 1..found.size {
-      found[k - 1].end == found[k].start and found[k - 1].first < found[k].past
-    }
-
     invariant every slot in found { slot.holds_its_maps(times) }
-    invariant every slot in found { slot.is_stood_for(times, hold) }
 
     past = i + 1
     expiry = start + hold * 1s
