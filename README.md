@@ -1,6 +1,6 @@
 # rainfade
 
-Works out how much point-to-point microwave links faded during a storm, from a folder of radar rain maps. For each link and map, it adds up `k * R^alpha` decibels a kilometre over the exact length of path inside each cell, where R is that cell's rain rate. It's a library written in Stet, for a Rust program to call.
+Works out how much point-to-point microwave links faded during a storm, from a folder of radar rain maps. For each link and map, it adds up `k * R^alpha` decibels a kilometre over the exact length of path inside each cell, where R is that cell's rain rate. Given each link's fade margin, it also says when the link was down, and for how long. It's a library written in Stet, for a Rust program to call.
 
 ## Try it
 This builds the crate, and runs the small caller in hosts/rust on the storm in examples/.
@@ -20,6 +20,28 @@ The report first names any maps that are incomplete, and any that have the same 
         5.0 min  no data for (3,1)
        10.0 min    7.69 dB  (3,1) 4.90  (2,1) 2.79
     to-coast, 18 GHz
+
+## When each link was down
+Put `--outages HOLD` before the two arguments. Each line of the links file then needs a ninth word, the link's fade margin in dB, which the plain report ignores.
+
+    cargo run --manifest-path hosts/rust/Cargo.toml -- --outages 300 examples/storm examples/links.txt
+
+That prints:
+
+    1200.rain is incomplete (missing cells: 1)
+    diagonal, 23 GHz, margin 2 dB: down 5.0 min, up 10.0 min, unknown 0.0 min
+      down 2027-01-07T12:00:00Z to 2027-01-07T12:05:00Z, peak 2.77 dB at 2027-01-07T12:00:00Z
+    valley, 38 GHz, margin 8 dB: down 10.0 min, up 5.0 min, unknown 0.0 min
+      down 2027-01-07T11:55:00Z to 2027-01-07T12:05:00Z, peak 8.39 dB at 2027-01-07T11:55:00Z, or more
+    to-coast, 18 GHz, margin 20 dB: down 0.0 min, up 0.0 min, unknown 15.0 min
+      unknown 2027-01-07T11:55:00Z to 2027-01-07T12:10:00Z
+
+- A map stands from its time until the next later map's, or for the hold if that ends sooner. The hold is from 1 to 86,400 whole seconds. **Choose one a little longer than the radar's interval,** such as 330 for a map every five minutes. Stamps drift, and otherwise each map that's a little late leaves a gap.
+- The period runs from the first map's time to the last one's plus the hold. Each part of it that no map stands for is a gap, and gets a line, `no map from START to END`, before the links.
+- A link is down while its attenuation is more than its margin, and otherwise up. If it crosses missing cells, it's down if its other cells alone take it above its margin, and otherwise unknown. It's also unknown off the grid, on an overflow and in a gap.
+- Where maps share a time, those on which the link is unknown are passed over. If the rest disagree, or none is left, it's unknown.
+- Up spells aren't printed. A down spell has the highest attenuation that was measured in it. That's followed by `or more` if the link was down without a number on one of its maps, and it's `peak not known` if that was so on all of them.
+- Times are in UTC, with six decimals if they have a fraction of a second.
 
 ## Call it from Rust
 Add `stet_rainfade = { path = "dist/rust" }` to your dependencies.
@@ -53,10 +75,12 @@ async fn print_fades() -> Result<(), Box<dyn std::error::Error>> {
 - To list every cell, pass a large `top_cells`, such as `1 << 56`. Anything larger, like `usize::MAX`, is rejected.
 - A map that's unreadable or malformed fails the whole call, with a `Problem` that names the file, and the line if it's malformed. A canceled call fails with `Canceled`, or returns the whole storm if the cancel came too late.
 - If the path comes to lead to another folder during the call, as when a `latest` link is moved, the call fails with `FolderReplaced`. Call it again.
+- `analyze_outages(folder, links, hold_seconds)` takes each link as a `LinkMargin { link, margin_db }`. It reads the folder, fails and can be canceled as `analyze_storm` does, and returns the same `maps` and `repeated_times`. It also has the `gaps` in order, and `histories`, with one for each link in the order given.
+- A `History` has the link's total time `down`, `up` and `unknown`, and its `spells` in time order. A `Spell` has a `state`, and lasts from its `start` until just before its `end`. Only a down spell can have a `peak`, or be marked `is_partial`. A folder with no maps gives no gaps, no spells and totals of zero.
 - `trace_path(grid, from, to)` returns the cells of one path and its length in each, without reading any file.
-- Places are in kilometres, on the same plane as the maps' origins. They're rounded to about a micrometre for tracing, and have to be within 1,000,000 km of zero. A path that crosses a grid line within 2 micrometres of a corner goes through that corner, so rounding doesn't make it miss. A link's frequency, `k` and `alpha` have to be finite and more than 0. A call that breaks those rules is rejected.
+- Places are in kilometres, on the same plane as the maps' origins. They're rounded to about a micrometre for tracing, and have to be within 1,000,000 km of zero. A path that crosses a grid line within 2 micrometres of a corner goes through that corner, so rounding doesn't make it miss. A link's frequency, `k`, `alpha` and margin have to be finite and more than 0, and a hold from 1 to 86,400. A call that breaks those rules is rejected.
 
-One map is in memory at a time, along with all the results. A day of 288 maps of 900 by 900 cells, with 4,000 links, took the example caller 10 seconds and 570 MB.
+One map is in memory at a time, along with all the results. A day of 288 maps of 900 by 900 cells, with 4,000 links, took the example caller 10 seconds and 570 MB. The outages of such a day took about as long, and 100 MB.
 
 ## The map format
 A map is a text file whose name ends in `.rain`.
@@ -104,6 +128,14 @@ The proofs are about calls that return, and they don't rule out running out of m
 - The grant that it reads through is for the caller's folder, and it only opens maps.
 - It checks that the path still leads to the same folder, once for each map and again at the end, and fails if it doesn't. A folder that's swapped out and back between two checks isn't noticed.
 
+**Proved of outages:**
+- All that's proved of a storm's folder, maps, repeated times, cancels and failures holds here too.
+- The gaps are exactly the parts of the period that no map stands for. They're in order, none is empty, and no two touch.
+- Each link's spells cover the period exactly, with no hole or overlap. None is empty, and neighbors differ in state. Each total is that of its state's spells, and the three add up to the period.
+- A map shows a link up exactly when the link is on the grid, crosses no missing cell and loses no more than its margin. It shows it down exactly when it's on the grid and its known cells add up to a finite figure above its margin, and gives that figure only if it crosses no missing cell.
+- At every microsecond of the period, a link is up exactly when a map that stands then shows it up and none shows it down, and likewise for down. Those maps are what was read from the files.
+- A down spell's peak is the highest attenuation that was measured on the maps whose times are in it, with the earliest time that has it. It has none exactly when none was measured, and it's partial exactly when one of those maps had the link down without a number. No other spell has a peak or is partial.
+
 **Checked by the compiler:** the library only looks at, lists and reads files, and only through a grant.
 
 **Checked at run time:** the grant refuses a file outside the folder, even by way of a symbolic link. That's tested on a real disk too. Indexes and integer sums that aren't proved safe are checked as they run, and a bad one would abort the call.
@@ -116,4 +148,5 @@ The proofs are about calls that return, and they don't rule out running out of m
 - Reading a map's header, counting its missing cells, and which files are accepted or refused, including those that are cut off.
 - That every rate from 0 to 3,000 mm/h is accepted, and that two ways of writing one instant give the same time.
 - That a real cancel is seen, and which file, line and reason a failure names.
-- The Rust caller.
+- That a bad hold or margin is rejected.
+- The Rust caller, including how it writes times.
