@@ -4,9 +4,11 @@ import ./grid { Cell, Crossing, Point }
 import ./rain_map { RainMap, RainRate }
 
 pub type Positive = F64 where 0.0 < it <= F64.max_value(), "must be finite and more than 0"
+pub type WetLoss = F64 where 0.0 <= it <= F64.max_value(), "must be finite and 0 or more"
 
 // A microwave link. In rain of R mm/h, it loses `k * R^alpha` decibels a kilometre. The
-// coefficients already account for the frequency, which only describes the link.
+// coefficients already account for the frequency, which only describes the link. It has an antenna
+// at each end, and loses `wet_loss_db` more for each one that's wet.
 pub data Link {
   name: Text,
   from: Point,
@@ -14,14 +16,16 @@ pub data Link {
   frequency_ghz: Positive,
   k: Positive,
   alpha: Positive,
+  wet_loss_db: WetLoss,
 } where from.is_in_range() and to.is_in_range(), "a link's ends must be within 1,000,000 km of zero"
 
 // What one cell added to a link's attenuation.
 pub data Contribution { cell: Cell, rain_mm_per_hour: F64, length_km: F64, attenuation_db: F64 }
 
+// `attenuation_db` is the whole loss, and `antennas_db` is the part of it that wet antennas added.
 // `top_cells` has the cells that added the most, largest first. It leaves out those that added
 // nothing, and ties are in the order of the path.
-pub data Fade { attenuation_db: F64, top_cells: List<Contribution> }
+pub data Fade { attenuation_db: F64, antennas_db: F64, top_cells: List<Contribution> }
 
 // A link's attenuation on one map, or the reason that it can't be known.
 pub type Reading =
@@ -30,7 +34,7 @@ pub type Reading =
   | off_grid
   // The link crosses these missing cells, which are in the order of the path.
   | missing_cells(List<Cell>)
-  // The attenuation is too large for a float, so a coefficient must be wrong.
+  // The attenuation is too large for a float, so a coefficient or the wet loss must be wrong.
   | overflow
 
 pub fn reading(link: Link, map: RainMap, top_cells: Size) -> Reading {
@@ -94,12 +98,14 @@ pub fn reading(link: Link, map: RainMap, top_cells: Size) -> Reading {
   }
 
   if not missing.is_empty() { return :missing_cells(missing) }
-  attenuation_db = contributions.sum(each => each.attenuation_db)
+  cells_db = contributions.sum(each => each.attenuation_db)
   prove identical(contributions, losses(link, crossings, map))
-  prove identical(attenuation_db, total_db(contributions))
+  prove identical(cells_db, total_db(contributions))
   proof all_is_known(link, crossings, map)
+  antennas_db = antenna_loss(link, crossings, map)
+  attenuation_db = cells_db + antennas_db
   if not attenuation_db.is_finite() { return :overflow }
-  :measured(Fade { attenuation_db, top_cells: largest(contributions, top_cells) })
+  :measured(Fade { attenuation_db, antennas_db, top_cells: largest(contributions, top_cells) })
 }
 
 // Adds up just the cells that have a rate, or returns none if the link leaves the grid. If any are
@@ -188,6 +194,17 @@ fn contribution(link: Link, crossing: Crossing, rate: RainRate) -> Contribution 
     length_km: crossing.length_km,
     attenuation_db: db_per_km * crossing.length_km,
   }
+}
+
+// The stretches next to the two antennas are the path's first and last, which may be the same one.
+fn antenna_loss(link: Link, path: [Crossing], map: RainMap) -> F64 {
+  ends = [path[0], path[path.size - 1]]
+  link.wet_loss_db * F64(ends.count(end => is_rained_on(end, map)))
+}
+
+// This goes by the rate, since what a light rain adds to the path's loss can round to 0.
+fn is_rained_on(crossing: Crossing, map: RainMap) -> Bool {
+  crossing.length_km > 0.0 and map.rate(crossing.cell) is some(rate) and rate > 0.0
 }
 
 fn largest(contributions: [Contribution], count: Size) -> List<Contribution> {

@@ -1,6 +1,6 @@
 // Maps and links for tests.
 
-import ./fade { Link }
+import ./fade { Link, WetLoss }
 import ./grid { Point }
 
 // A map file with cells of 1 km, whose origin is at zero unless it's given.
@@ -17,7 +17,7 @@ pub fn map_file(rows: [Str], time: Str = "2027-01-07T12:00:00Z", origin: Str = "
 }
 
 // A link that loses 1 dB a kilometre for each mm/h, so that sums are easy to follow.
-pub fn link(from: (F64, F64), to: (F64, F64)) -> Link {
+pub fn link(from: (F64, F64), to: (F64, F64), wet_loss_db: WetLoss = 0.0) -> Link {
   Link {
     name: "test",
     from: Point { x: from.0, y: from.1 },
@@ -25,5 +25,6 @@ pub fn link(from: (F64, F64), to: (F64, F64)) -> Link {
     frequency_ghz: 23.0,
     k: 1.0,
     alpha: 1.0,
+    wet_loss_db,
   }
 }

@@ -92,7 +92,7 @@ fn parse_link(line: &str) -> Option<(Link, Option<f64>)> {
     let margin_db = if numbers.len() == 8 { numbers.pop() } else { None };
     let [x1, y1, x2, y2, frequency_ghz, k, alpha] = numbers.try_into().ok()?;
     let (from, to) = (Point { x: x1, y: y1 }, Point { x: x2, y: y2 });
-    Some((Link { name, from, to, frequency_ghz, k, alpha }, margin_db))
+    Some((Link { name, from, to, frequency_ghz, k, alpha, wet_loss_db: 0.0 }, margin_db))
 }
 
 /// Writes the lines that both reports begin with, and returns where to write the rest.

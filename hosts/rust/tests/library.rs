@@ -35,7 +35,15 @@ fn write_map(file: PathBuf, minute: usize, side: usize, rate: f64) {
 
 fn link(from: (f64, f64), to: (f64, f64)) -> Link {
     let (from, to) = (Point { x: from.0, y: from.1 }, Point { x: to.0, y: to.1 });
-    Link { name: "test".into(), from, to, frequency_ghz: 23.0, k: 1.0, alpha: 1.0 }
+    Link {
+        name: "test".into(),
+        from,
+        to,
+        frequency_ghz: 23.0,
+        k: 1.0,
+        alpha: 1.0,
+        wet_loss_db: 0.0,
+    }
 }
 
 fn unit_link() -> Link {
@@ -154,6 +162,29 @@ fn an_impossible_hold_or_margin_is_rejected() {
     for hold_seconds in [1, 86_400] {
         let history = &outages(&folder, 10.0, hold_seconds).unwrap().histories[0];
         assert_eq!(history.down, Micros::from_secs(hold_seconds));
+    }
+}
+
+#[test]
+fn both_analyses_reject_an_impossible_wet_loss() {
+    let folder = new_folder("rejected_wet_loss");
+    write_map(folder.join("a.rain"), 0, 1, 12.0);
+    let rejections = |wet_loss_db| {
+        let link = Link { wet_loss_db, ..unit_link() };
+        let storm = analyze(&folder, &[link.clone()]);
+        let links = [LinkMargin { link, margin_db: 10.0 }];
+        let outages = block_on(analyze_outages(folder.to_str().unwrap(), &links, 300));
+        [storm.err(), outages.err()].map(|error| match error? {
+            Error::Call(error) => Some(error.kind),
+            other => panic!("expected a rejection, and got {other:?}"),
+        })
+    };
+
+    for bad in [-1.0, -f64::MIN_POSITIVE, f64::INFINITY, f64::NAN] {
+        assert_eq!(rejections(bad), [Some(ErrorKind::InvalidArgument); 2]);
+    }
+    for good in [0.0, -0.0, 1.5, f64::MAX] {
+        assert_eq!(rejections(good), [None; 2]);
     }
 }
 
