@@ -403,6 +403,20 @@ test "missing cells leave a link unknown, unless its other cells take it down" {
   expect spells_of(histories[1]) == ["up 12:00-12:30"]
 }
 
+test "outages and their peaks count the wet antennas" {
+  save_maps([("12:00", "2 4 6"), ("12:05", "0 4 9"), ("12:10", "8 NA 8"), ("12:15", "NA 4 8")])
+
+  links = [1.5, 0.0].map(wet_loss_db => with_margin(link((0.5, 0.5), (2.5, 0.5), wet_loss_db)))
+  histories = analyze_outages("maps", links, 300).histories
+  expect spells_of(histories[0]) == [
+    "down 12:00-12:05, 11 dB at 12:00",
+    "up 12:05-12:10",
+    "down 12:10-12:15, partial",
+    "unknown 12:15-12:20",
+  ]
+  expect spells_of(histories[1]) == ["up 12:00-12:10", "unknown 12:10-12:20"]
+}
+
 test "maps that share a time have to agree, apart from those that show nothing" {
   save_maps([
     ("12:00", "6 6"),

@@ -108,8 +108,9 @@ pub fn reading(link: Link, map: RainMap, top_cells: Size) -> Reading {
   :measured(Fade { attenuation_db, antennas_db, top_cells: largest(contributions, top_cells) })
 }
 
-// Adds up just the cells that have a rate, or returns none if the link leaves the grid. If any are
-// missing, this is only the least that the link can have lost, so it's never reported.
+// Adds up just the cells that have a rate and the antennas that they wet, or returns none if the
+// link leaves the grid. If any are missing, this is only the least that the link can have lost, so
+// it's never reported.
 pub fn known_db(link: Link, map: RainMap) -> F64? {
   spec traced = grid.trace_path(map.grid, link.from, link.to)
 
@@ -129,10 +130,10 @@ pub fn known_db(link: Link, map: RainMap) -> F64? {
     }
   }
 
-  attenuation_db = contributions.sum(each => each.attenuation_db)
+  cells_db = contributions.sum(each => each.attenuation_db)
   prove identical(contributions, losses(link, known_part(crossings, map), map))
-  prove identical(attenuation_db, total_db(contributions))
-  attenuation_db
+  prove identical(cells_db, total_db(contributions))
+  cells_db + antenna_loss(link, crossings, map)
 }
 
 pub spec fn known_loss_db(link: Link, path: [Crossing], map: RainMap) -> F64 {
