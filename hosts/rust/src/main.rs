@@ -84,15 +84,21 @@ fn read_links<T>(file: &Path, form: &str, parse: fn(&str) -> Option<T>) -> Resul
     Ok(links)
 }
 
-/// Returns the link, and its margin if the line has one.
+/// Returns the link, and its margin if the line has one. A last word such as `wet=1.5` gives the
+/// link's wet loss.
 fn parse_link(line: &str) -> Option<(Link, Option<f64>)> {
     let mut words = line.split_whitespace();
     let name = words.next()?.to_string();
+    let mut wet_loss_db = 0.0;
+    if let Some(number) = words.clone().next_back().and_then(|last| last.strip_prefix("wet=")) {
+        wet_loss_db = number.parse().ok()?;
+        words.next_back();
+    }
     let mut numbers: Vec<f64> = words.map(|word| word.parse().ok()).collect::<Option<_>>()?;
     let margin_db = if numbers.len() == 8 { numbers.pop() } else { None };
     let [x1, y1, x2, y2, frequency_ghz, k, alpha] = numbers.try_into().ok()?;
     let (from, to) = (Point { x: x1, y: y1 }, Point { x: x2, y: y2 });
-    Some((Link { name, from, to, frequency_ghz, k, alpha, wet_loss_db: 0.0 }, margin_db))
+    Some((Link { name, from, to, frequency_ghz, k, alpha, wet_loss_db }, margin_db))
 }
 
 /// Writes the lines that both reports begin with, and returns where to write the rest.
@@ -132,6 +138,9 @@ fn describe(reading: &Reading) -> String {
             let mut text = format!("{:6.2} dB", fade.attenuation_db);
             for top in &fade.top_cells {
                 text += &format!("  {} {:.2}", cell_name(&top.cell), top.attenuation_db);
+            }
+            if fade.antennas_db > 0.0 {
+                text += &format!("  wet {:.2}", fade.antennas_db);
             }
             text
         }

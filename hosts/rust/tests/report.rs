@@ -236,3 +236,91 @@ fn mistakes_in_asking_for_outages_are_explained() {
         );
     }
 }
+
+const DIAGONAL: &str = "diagonal 0.5 0.5 2.5 2.5 23 0.1286 1.0214";
+
+#[test]
+fn the_plain_report_says_what_wet_antennas_added() {
+    for ending in ["2 wet=1.5", "wet=1.5"] {
+        let links = links_file("wet", &format!("{DIAGONAL} {ending}\n"));
+        assert_eq!(
+            printed(&["examples/storm", &links]).lines().collect::<Vec<_>>(),
+            [
+                "1200.rain is incomplete (missing cells: 1)",
+                "diagonal, 23 GHz",
+                "    0.0 min    3.39 dB  (1,1) 1.13  (0,0) 0.76  wet 1.50",
+                "    5.0 min    4.27 dB  (1,1) 2.30  (2,2) 0.47  wet 1.50",
+                "   10.0 min    1.54 dB  (2,2) 0.04  wet 1.50",
+            ]
+        );
+    }
+}
+
+#[test]
+fn only_a_sample_with_a_wet_antenna_says_so_however_little_it_added() {
+    // The first word is always the name.
+    let links = links_file("damp", "wet=9 0.25 0.5 0.75 0.5 23 1 1 wet=0.001\n");
+    assert_eq!(
+        printed(&["examples/storm", &links]).lines().skip(1).collect::<Vec<_>>(),
+        [
+            "wet=9, 23 GHz",
+            "    0.0 min    4.00 dB  (0,0) 4.00  wet 0.00",
+            "    5.0 min    0.00 dB",
+            "   10.0 min    0.00 dB",
+        ]
+    );
+}
+
+#[test]
+fn the_outage_report_counts_wet_antennas() {
+    let links = links_file("wet_outages", &format!("{DIAGONAL} 2 wet=1.5\n"));
+    assert_eq!(
+        printed(&["--outages", "300", "examples/storm", &links]).lines().collect::<Vec<_>>(),
+        [
+            "1200.rain is incomplete (missing cells: 1)",
+            "diagonal, 23 GHz, margin 2 dB: down 10.0 min, up 5.0 min, unknown 0.0 min",
+            "  down 2027-01-07T11:55:00Z to 2027-01-07T12:05:00Z, peak 4.27 dB at 2027-01-07T12:00:00Z",
+        ]
+    );
+}
+
+#[test]
+fn a_wet_loss_of_0_changes_neither_report() {
+    for ending in [" wet=0\n", " wet=-0\n"] {
+        let text = include_str!("../../../examples/links.txt").replace('\n', ending);
+        let links = links_file("dry", &text);
+        assert_eq!(printed(&["examples/storm", &links]), include_str!("example_report.txt"));
+        assert_eq!(
+            printed(&["--outages", "300", "examples/storm", &links]),
+            include_str!("outage_report.txt")
+        );
+    }
+}
+
+#[test]
+fn mistakes_in_a_wet_loss_are_explained() {
+    let file = |ending: &str| links_file("bad_wet", &format!("\n{DIAGONAL} {ending}\n"));
+    let plain = |links: &str| refusal(&["examples/storm", links]);
+    let outages = |links: &str| refusal(&["--outages", "300", "examples/storm", links]);
+    let bad_line = |links: &str, margin: &str| {
+        let form = format!("NAME X1 Y1 X2 Y2 GHZ K ALPHA{margin}");
+        (Some(1), format!("storm-report: {links}: line 2: expected {form}\n"))
+    };
+
+    for ending in ["wet=", "2 wet=", "2 wet=x", "2 wet= 1.5", "wet=1.5 2", "2 wet=1 wet=1"] {
+        let links = file(ending);
+        assert_eq!(plain(&links), bad_line(&links, ""));
+        assert_eq!(outages(&links), bad_line(&links, " MARGIN"));
+    }
+
+    let links = file("wet=1.5");
+    assert_eq!(outages(&links), bad_line(&links, " MARGIN"));
+
+    for ending in ["2 wet=-1", "2 wet=inf", "2 wet=NaN"] {
+        let links = file(ending);
+        for (code, message) in [plain(&links), outages(&links)] {
+            assert_eq!(code, Some(1));
+            assert!(message.ends_with(".wet_loss_db: must be finite and 0 or more\n"), "{message}");
+        }
+    }
+}
