@@ -1,5 +1,7 @@
 // Adds up one link's attenuation on one map.
 
+part fade_proof
+
 import ./grid { Cell, Crossing, Point }
 import ./rain_map { RainMap, RainRate }
 
@@ -51,13 +53,18 @@ pub fn reading(link: Link, map: RainMap, top_cells: Size) -> Reading {
     cells == path.filter(crossing => lacks_rain(crossing, map)).map(crossing => crossing.cell)
   }
 
-  // The attenuation is the sum over all of the path, and it's only withheld if that isn't finite.
+  // The attenuation is the sum over all of the path and the wet antennas, and it's only withheld if
+  // that isn't finite.
   claim if traced is some(path) {
     match result {
-      :measured(fade) => fade.attenuation_db == total_db(losses(link, path, map))
-      :overflow => not total_db(losses(link, path, map)).is_finite()
+      :measured(fade) => fade.attenuation_db == whole_loss_db(link, path, map)
+      :overflow => not whole_loss_db(link, path, map).is_finite()
       :off_grid | :missing_cells(_) => true
     }
+  }
+
+  claim if traced is some(path) and result is :measured(fade) {
+    fade.antennas_db == wet_antennas_db(link, path, map)
   }
 
   // That's the same sum that `known_db` gives.
@@ -103,6 +110,9 @@ pub fn reading(link: Link, map: RainMap, top_cells: Size) -> Reading {
   prove identical(cells_db, total_db(contributions))
   proof all_is_known(link, crossings, map)
   antennas_db = antenna_loss(link, crossings, map)
+  proof adds_at_most_twice(cells_db, link.wet_loss_db, wet_antennas(crossings, map))
+  proof zero_adds_nothing(cells_db, antennas_db)
+  prove if link.from == link.to { wet_antennas(crossings, map) == 0 and cells_db == 0.0 }
   attenuation_db = cells_db + antennas_db
   if not attenuation_db.is_finite() { return :overflow }
   :measured(Fade { attenuation_db, antennas_db, top_cells: largest(contributions, top_cells) })
@@ -137,7 +147,28 @@ pub fn known_db(link: Link, map: RainMap) -> F64? {
 }
 
 pub spec fn known_loss_db(link: Link, path: [Crossing], map: RainMap) -> F64 {
-  total_db(losses(link, known_part(path, map), map))
+  total_db(losses(link, known_part(path, map), map)) + wet_antennas_db(link, path, map)
+}
+
+spec fn whole_loss_db(link: Link, path: [Crossing], map: RainMap) -> F64 {
+  total_db(losses(link, path, map)) + wet_antennas_db(link, path, map)
+}
+
+spec fn wet_antennas_db(link: Link, path: [Crossing], map: RainMap) -> F64 {
+  link.wet_loss_db * F64(wet_antennas(path, map))
+}
+
+// An antenna is wet if rain falls on the stretch of path that's next to it.
+spec fn wet_antennas(path: [Crossing], map: RainMap) -> Int {
+  claim 0 <= result <= 2
+
+  at_start = if has_rain_on(path.first(), map) { 1 } else { 0 }
+  at_end = if has_rain_on(path.last(), map) { 1 } else { 0 }
+  at_start + at_end
+}
+
+spec fn has_rain_on(stretch: Crossing?, map: RainMap) -> Bool {
+  stretch is some(crossing) and crossing.length_km > 0.0 and rate_in(crossing, map) > 0.0
 }
 
 spec fn known_part(path: [Crossing], map: RainMap) -> [Crossing] {
@@ -147,7 +178,7 @@ spec fn known_part(path: [Crossing], map: RainMap) -> [Crossing] {
 // On a path that has no missing cell, the known loss is all of it.
 proof fn all_is_known(link: Link, path: [Crossing], map: RainMap) {
   require not any crossing in path { lacks_rain(crossing, map) }
-  claim identical(known_loss_db(link, path, map), total_db(losses(link, path, map)))
+  claim identical(known_loss_db(link, path, map), whole_loss_db(link, path, map))
 
   filter_all(path, crossing => not lacks_rain(crossing, map))
 }
@@ -168,7 +199,7 @@ spec fn losses(link: Link, path: [Crossing], map: RainMap) -> [Contribution] {
   })
 }
 
-// The 0 only gives this a value everywhere. A link that lacks a rate is flagged, and has no sum.
+// A missing cell counts as 0, so it wets no antenna. It's never a term of a sum.
 spec fn rate_in(crossing: Crossing, map: RainMap) -> F64 {
   if map.grid.has(crossing.cell) and map.rate(crossing.cell) is some(rate) { rate } else { 0.0 }
 }
@@ -199,6 +230,8 @@ fn contribution(link: Link, crossing: Crossing, rate: RainRate) -> Contribution 
 
 // The stretches next to the two antennas are the path's first and last, which may be the same one.
 fn antenna_loss(link: Link, path: [Crossing], map: RainMap) -> F64 {
+  claim identical(result, wet_antennas_db(link, path, map))
+
   ends = [path[0], path[path.size - 1]]
   link.wet_loss_db * F64(ends.count(end => is_rained_on(end, map)))
 }
