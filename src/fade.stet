@@ -179,8 +179,6 @@ spec fn known_part(path: [Crossing], map: RainMap) -> [Crossing] {
 proof fn all_is_known(link: Link, path: [Crossing], map: RainMap) {
   require not any crossing in path { lacks_rain(crossing, map) }
   claim identical(known_loss_db(link, path, map), whole_loss_db(link, path, map))
-
-  filter_all(path, crossing => not lacks_rain(crossing, map))
 }
 
 pub spec fn lacks_rain(crossing: Crossing, map: RainMap) -> Bool {

@@ -25,16 +25,12 @@ pub proof fn wet_loss_only_adds(link: Link, map: RainMap, top_cells: Size) {
   }
 
   path = grid.trace_path(map.grid, link.from, link.to) else return
-  prove identical(losses(plain, path, map), losses(link, path, map))
   cells_db = total_db(losses(link, path, map))
-  prove identical(total_db(losses(plain, path, map)), cells_db)
   adds_at_most_twice(cells_db, link.wet_loss_db, wet_antennas(path, map))
   adds_at_most_twice(cells_db, 0.0, wet_antennas(path, map))
   zero_adds_nothing(cells_db, wet_antennas_db(plain, path, map))
-  prove identical(whole_loss_db(plain, path, map), cells_db + wet_antennas_db(plain, path, map))
   :measured(before) = dry else return
   :measured(after) = wet else return
-  prove before.attenuation_db == cells_db
   equals_add_alike(before.attenuation_db, cells_db, 2.0 * link.wet_loss_db)
 }
 
@@ -51,8 +47,6 @@ pub proof fn no_wet_loss_adds_nothing(link: Link, path: [Crossing], map: RainMap
 
   all_db = total_db(losses(link, path, map))
   known_cells_db = total_db(losses(link, known_part(path, map), map))
-  adds_at_most_twice(all_db, link.wet_loss_db, wet_antennas(path, map))
-  adds_at_most_twice(known_cells_db, link.wet_loss_db, wet_antennas(path, map))
   zero_adds_nothing(all_db, wet_antennas_db(link, path, map))
   zero_adds_nothing(known_cells_db, wet_antennas_db(link, path, map))
 }
