@@ -1,6 +1,6 @@
 # rainfade
 
-Works out how much point-to-point microwave links faded during a storm, from a folder of radar rain maps. For each link and map, it adds up `k * R^alpha` decibels a kilometre over the exact length of path inside each cell, where R is that cell's rain rate. Given each link's fade margin, it also says when the link was down, and for how long. It's a library written in Stet, for a Rust program to call.
+Works out how much point-to-point microwave links faded during a storm, from a folder of radar rain maps. For each link and map, it adds up `k * R^alpha` decibels a kilometre over the exact length of path inside each cell, where R is that cell's rain rate. It adds a loss for each wet antenna too. Given each link's fade margin, it also says when the link was down, and for how long. It's a library written in Stet, for a Rust program to call.
 
 ## Try it
 This builds the crate, and runs the small caller in hosts/rust on the storm in examples/.
@@ -38,10 +38,27 @@ That prints:
 
 - A map stands from its time until the next later map's, or for the hold if that ends sooner. The hold is from 1 to 86,400 whole seconds. **Choose one a little longer than the radar's interval,** such as 330 for a map every five minutes. Stamps drift, and otherwise each map that's a little late leaves a gap.
 - The period runs from the first map's time to the last one's plus the hold. Each part of it that no map stands for is a gap, and gets a line, `no map from START to END`, before the links.
-- A link is down while its attenuation is more than its margin, and otherwise up. If it crosses missing cells, it's down if its other cells alone take it above its margin, and otherwise unknown. It's also unknown off the grid, on an overflow and in a gap.
+- A link is down while its attenuation is more than its margin, and otherwise up. If it crosses missing cells, it's down if its other cells, with the antennas that they wet, take it above its margin, and otherwise unknown. It's also unknown off the grid, on an overflow and in a gap.
 - Where maps share a time, those on which the link is unknown are passed over. If the rest disagree, or none is left, it's unknown.
 - Up spells aren't printed. A down spell has the highest attenuation that was measured in it. That's followed by `or more` if the link was down without a number on one of its maps, and it's `peak not known` if that was so on all of them.
 - Times are in UTC, with six decimals if they have a fraction of a second.
+
+## Wet antennas
+Water on an antenna's cover costs a decibel or two however light the rain, which on a short link can be more than the whole path loses. So each link has a wet loss, in dB for each of its two antennas. To give one, end the link's line with a word such as `wet=1.5`, after the margin if it has one. Without that word, the wet loss is 0.
+
+    diagonal 0.5 0.5 2.5 2.5 23 0.1286 1.0214 2 wet=1.5
+
+On the example storm, that line gives:
+
+    1200.rain is incomplete (missing cells: 1)
+    diagonal, 23 GHz
+        0.0 min    3.39 dB  (1,1) 1.13  (0,0) 0.76  wet 1.50
+        5.0 min    4.27 dB  (1,1) 2.30  (2,2) 0.47  wet 1.50
+       10.0 min    1.54 dB  (2,2) 0.04  wet 1.50
+
+- An antenna is wet on a map if rain falls, at any rate above 0, on the stretch of path that's right next to it. For an end on a grid line, that's the cell which the path runs through, and not one that it only touches. A link whose ends coincide has no such stretch, and still loses nothing.
+- Each wet antenna adds the wet loss to the attenuation. If they added anything, the sample ends with `wet` and that amount. The cells' own figures don't include it.
+- Outages and their peaks go by the whole attenuation. An antenna whose stretch is in a missing cell isn't counted as wet.
 
 ## Call it from Rust
 Add `stet_rainfade = { path = "dist/rust" }` to your dependencies.
@@ -57,6 +74,7 @@ async fn print_fades() -> Result<(), Box<dyn std::error::Error>> {
         frequency_ghz: 38.0,
         k: 0.4001,
         alpha: 0.8816,
+        wet_loss_db: 1.5,
     };
     let storm = analyze_storm("examples/storm", &[link], 3).await?;
     for sample in &storm.series[0].samples {
@@ -71,6 +89,7 @@ async fn print_fades() -> Result<(), Box<dyn std::error::Error>> {
 
 - `analyze_storm(folder, links, top_cells)` returns a summary of each map, in time order, a series for each link, and the repeated times. It runs on any executor, or on `stet::block_on`. It holds its thread while it works on a map, and yields between maps.
 - A reading is `Measured`, with up to `top_cells` cells, or it's a flag: `OffGrid`, `MissingCells` with those cells, or `Overflow` if the sum is too large for a float. A map's summary also counts its missing cells.
+- A measured `attenuation_db` includes the wet antennas, and `antennas_db` is how much they added. To leave them out, give the link a `wet_loss_db` of 0.
 - Maps that have the same time are all kept, so each link has several samples for that moment. `repeated_times` lists each such time once, earliest first, with the `files` of all its maps in the storm's order. Times are compared as instants, to the microsecond.
 - To list every cell, pass a large `top_cells`, such as `1 << 56`. Anything larger, like `usize::MAX`, is rejected.
 - A map that's unreadable or malformed fails the whole call, with a `Problem` that names the file, and the line if it's malformed. A canceled call fails with `Canceled`, or returns the whole storm if the cancel came too late.
@@ -78,9 +97,9 @@ async fn print_fades() -> Result<(), Box<dyn std::error::Error>> {
 - `analyze_outages(folder, links, hold_seconds)` takes each link as a `LinkMargin { link, margin_db }`. It reads the folder, fails and can be canceled as `analyze_storm` does, and returns the same `maps` and `repeated_times`. It also has the `gaps` in order, and `histories`, with one for each link in the order given.
 - A `History` has the link's total time `down`, `up` and `unknown`, and its `spells` in time order. A `Spell` has a `state`, and lasts from its `start` until just before its `end`. Only a down spell can have a `peak`, or be marked `is_partial`. A folder with no maps gives no gaps, no spells and totals of zero.
 - `trace_path(grid, from, to)` returns the cells of one path and its length in each, without reading any file.
-- Places are in kilometres, on the same plane as the maps' origins. They're rounded to about a micrometre for tracing, and have to be within 1,000,000 km of zero. A path that crosses a grid line within 2 micrometres of a corner goes through that corner, so rounding doesn't make it miss. A link's frequency, `k`, `alpha` and margin have to be finite and more than 0, and a hold from 1 to 86,400. A call that breaks those rules is rejected.
+- Places are in kilometres, on the same plane as the maps' origins. They're rounded to about a micrometre for tracing, and have to be within 1,000,000 km of zero. A path that crosses a grid line within 2 micrometres of a corner goes through that corner, so rounding doesn't make it miss. A link's frequency, `k`, `alpha` and margin have to be finite and more than 0, its wet loss finite and 0 or more, and a hold from 1 to 86,400. A call that breaks those rules is rejected.
 
-One map is in memory at a time, along with all the results. A day of 288 maps of 900 by 900 cells, with 4,000 links, took the example caller 10 seconds and 570 MB. The outages of such a day took about as long, and 100 MB.
+One map is in memory at a time, along with all the results. A day of 288 maps of 900 by 900 cells, with 4,000 links, took the example caller 10 seconds and 600 MB. The outages of such a day took about as long, and 100 MB.
 
 ## The map format
 A map is a text file whose name ends in `.rain`.
@@ -114,9 +133,11 @@ The proofs are about calls that return, and they don't rule out running out of m
 
 **Proved of a link on a map:**
 - It's flagged as off the grid exactly when its path isn't traced. Otherwise it's flagged for missing cells exactly when it has some length in one, and those are the cells that are listed, in order.
-- Otherwise its attenuation is the sum of `k * R^alpha` times the length, over every traced cell that has any. It's flagged as an overflow exactly when that sum isn't finite. The proof takes `pow` as it is.
-- The top cells are the largest terms of that sum, largest first. There are as many as were asked for, or else all that added something.
-- A link on the grid whose ends coincide crosses one cell, with zero length and zero attenuation.
+- Otherwise its attenuation is the sum of `k * R^alpha` times the length, over every traced cell that has any, plus what its antennas added. It's flagged as an overflow exactly when that total isn't finite. The proof takes `pow` as it is.
+- Its antennas add the wet loss once if the path's first cell has some length and a rate above 0, and once if its last does. A measured reading gives that amount.
+- A wet loss of 0 leaves just the cells' sum, for readings and for outages. A larger one never lowers the attenuation, or raises it by more than twice that loss, apart from rounding. It changes no flag, though it can turn a measured reading into an overflow.
+- The top cells are the largest terms of the cells' sum, largest first. There are as many as were asked for, or else all that added something.
+- A link on the grid whose ends coincide crosses one cell, with zero length and zero attenuation, whatever its wet loss.
 - A cell's rate is the word at its row and column of the file, and it's missing exactly where that's `NA`. No file makes the parser panic or hang.
 - A map is only accepted if each of its rates is from 0 to 3,000 mm/h, and no attenuation is worked out from any other rate.
 
@@ -132,7 +153,7 @@ The proofs are about calls that return, and they don't rule out running out of m
 - All that's proved of a storm's folder, maps, repeated times, cancels and failures holds here too.
 - The gaps are exactly the parts of the period that no map stands for. They're in order, none is empty, and no two touch.
 - Each link's spells cover the period exactly, with no hole or overlap. None is empty, and neighbors differ in state. Each total is that of its state's spells, and the three add up to the period.
-- A map shows a link up exactly when the link is on the grid, crosses no missing cell and loses no more than its margin. It shows it down exactly when it's on the grid and its known cells add up to a finite figure above its margin, and gives that figure only if it crosses no missing cell.
+- A map shows a link up exactly when the link is on the grid, crosses no missing cell and loses no more than its margin. It shows it down exactly when it's on the grid and its known cells, with the antennas that they wet, add up to a finite figure above its margin, and gives that figure only if it crosses no missing cell.
 - At every microsecond of the period, a link is up exactly when a map that stands then shows it up and none shows it down, and likewise for down. Those maps are what was read from the files.
 - A down spell's peak is the highest attenuation that was measured on the maps whose times are in it, with the earliest time that has it. It has none exactly when none was measured, and it's partial exactly when one of those maps had the link down without a number. No other spell has a peak or is partial.
 
@@ -148,5 +169,5 @@ The proofs are about calls that return, and they don't rule out running out of m
 - Reading a map's header, counting its missing cells, and which files are accepted or refused, including those that are cut off.
 - That every rate from 0 to 3,000 mm/h is accepted, and that two ways of writing one instant give the same time.
 - That a real cancel is seen, and which file, line and reason a failure names.
-- That a bad hold or margin is rejected.
+- That a bad hold, margin or wet loss is rejected.
 - The Rust caller, including how it writes times.
