@@ -126,16 +126,17 @@ The proofs are about calls that return, and they don't rule out running out of m
 **Proved of a path,** on the caller's own grid, with its ends rounded to about a micrometre:
 - It's traced exactly when both of its ends are on the grid.
 - It has at least one cell. Each is on the grid, appears once, and shares an edge or a corner with the one before it.
-- A cell's share is exactly the part of the path that's inside it, except that a path which crosses a grid line within 2 micrometres of a corner steps diagonally at the nearest one. The shares cover the path in order with no gap or overlap, and none is empty, so a cell that's only touched at a corner isn't listed.
-- No length is negative, and each is its cell's share of the path's length, to 15 digits. A crossing's entry and exit are the ends of that share.
+- Each cell gets exactly the stretch of path that's inside it, except that a path which crosses a grid line within 2 micrometres of a corner steps diagonally at the nearest one.
+- The stretches cover the path in order, with no gap or overlap. None is empty, so a cell that's only touched at a corner isn't listed.
+- A cell's `entry` and `exit` are the ends of its stretch. Its length is that stretch's, to 15 digits, and is never negative.
 - A plain sum of the lengths is within `LENGTH_TOLERANCE_KM`, a millimetre, of the path's length, if that length in kilometres times the number of cells is at most 100 million. That allows 100,000 cells on a path of 1,000 km. Far beyond it the sum's own rounding can exceed a millimetre, so use a compensated sum there.
-- Against the grid as the caller gave it, with nothing rounded, each entry and exit is inside its cell, and a path is refused or traced on the right side of the border. Both are to within 50 micrometres.
+- Rounding never puts an entry or exit more than 50 micrometres outside its cell. It only decides whether a path is on the grid if an end is that close to the border.
 
 **Proved of a link on a map:**
 - It's flagged as off the grid exactly when its path isn't traced. Otherwise it's flagged for missing cells exactly when it has some length in one, and those are the cells that are listed, in order.
-- Otherwise its attenuation is the sum of `k * R^alpha` times the length, over every traced cell that has any, plus what its antennas added. It's flagged as an overflow exactly when that total isn't finite. The proof takes `pow` as it is.
+- Otherwise its attenuation is the sum of `k * R^alpha` times the length, over every traced cell that has any, plus what its antennas added. It's flagged as an overflow exactly when that total isn't finite. How accurately `R^alpha` is worked out isn't proved.
 - Its antennas add the wet loss once if the path's first cell has some length and a rate above 0, and once if its last does. A measured reading gives that amount.
-- A wet loss of 0 leaves just the cells' sum, for readings and for outages. A larger one never lowers the attenuation, or raises it by more than twice that loss, apart from rounding. It changes no flag, though it can turn a measured reading into an overflow.
+- A wet loss of 0 leaves just the cells' sum, for readings and for outages. A larger one never lowers the attenuation, and never raises it by more than twice that loss, apart from rounding. It changes no flag, though it can turn a measured reading into an overflow.
 - The top cells are the largest terms of the cells' sum, largest first. There are as many as were asked for, or else all that added something.
 - A link on the grid whose ends coincide crosses one cell, with zero length and zero attenuation, whatever its wet loss.
 - A cell's rate is the word at its row and column of the file, and it's missing exactly where that's `NA`. No file makes the parser panic or hang.
@@ -144,16 +145,17 @@ The proofs are about calls that return, and they don't rule out running out of m
 **Proved of a storm:**
 - The folder is listed once, and each map in that list is reported exactly once, in time order, or else the call fails. A map that's added after the listing isn't seen.
 - Each link has one sample for each map. It has that map's time, and the link's reading on what was read from that map's file.
-- The repeated times are just those that two or more maps have, once each, earliest first, and each has the files of all those maps in the storm's order. So a map is named there exactly when another has its time, and then only once, given that the folder lists no name twice.
+- Each time that two or more maps have is listed once, earliest first, with the files of all those maps in the storm's order. No other time is listed, and no map is named twice unless the folder lists its name twice.
 - The call looks for a cancel before each map, and fails as `Canceled` exactly when it sees one. Otherwise it fails exactly when the folder can't be found or listed, or is seen to be replaced, or a map can't be read or parsed.
-- The grant that it reads through is for the caller's folder, and it only opens maps.
-- It checks that the path still leads to the same folder, once for each map and again at the end, and fails if it doesn't. A folder that's swapped out and back between two checks isn't noticed.
+- It only opens maps, and only through a grant, which is a permission to read just the caller's folder.
+- A series should never mix the maps of two folders, but **only part of that is proved.** The call checks the folder's device and inode numbers, once for each map and again at the end, and fails if they've changed. That misses a folder that's deleted and made again with the same numbers, as is common on ext4 (see REVIEWS.md), one that's swapped out and back between two checks, and maps that are rewritten in the same folder. Each of those can mix old maps with new ones, with no warning.
 
 **Proved of outages:**
 - All that's proved of a storm's folder, maps, repeated times, cancels and failures holds here too.
 - The gaps are exactly the parts of the period that no map stands for. They're in order, none is empty, and no two touch.
 - Each link's spells cover the period exactly, with no hole or overlap. None is empty, and neighbors differ in state. Each total is that of its state's spells, and the three add up to the period.
-- A map shows a link up exactly when the link is on the grid, crosses no missing cell and loses no more than its margin. It shows it down exactly when it's on the grid and its known cells, with the antennas that they wet, add up to a finite figure above its margin, and gives that figure only if it crosses no missing cell.
+- A map shows a link up exactly when the link is on the grid, crosses no missing cell and loses no more than its margin.
+- A map shows a link down exactly when the link is on the grid and its known cells, with the antennas that they wet, add up to a finite figure above its margin. That figure only counts as measured if the link crosses no missing cell.
 - At every microsecond of the period, a link is up exactly when a map that stands then shows it up and none shows it down, and likewise for down. Those maps are what was read from the files.
 - A down spell's peak is the highest attenuation that was measured on the maps whose times are in it, with the earliest time that has it. It has none exactly when none was measured, and it's partial exactly when one of those maps had the link down without a number. No other spell has a peak or is partial.
 
@@ -164,7 +166,7 @@ The proofs are about calls that return, and they don't rule out running out of m
 **Only tested:**
 - That rounding never takes a path away from a corner, a grid line or the border that it's exactly on.
 - That the lengths add up on a path beyond the limit above.
-- Turning a share's whole numbers into floats, which the claims do in the same way as the code. Each length is also compared with a slow model that clips the path to every cell.
+- The step that turns a stretch's exact fraction of the path into a float. The tests compare each length with a slow model that clips the path to every cell.
 - The order of top cells that tie, and of maps that have the same time.
 - Reading a map's header, counting its missing cells, and which files are accepted or refused, including those that are cut off.
 - That every rate from 0 to 3,000 mm/h is accepted, and that two ways of writing one instant give the same time.
