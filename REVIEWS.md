@@ -39,3 +39,53 @@ Each of these was seen, and gives no warning.
 - Calls that were dropped, paused for over a minute, moved between threads, run on small stacks, and run 100 at once.
 - A year of 105,120 maps, as many with one time, a map of 7,000 by 3,500, a million links, and README.md's day of maps. None took over about 10 seconds.
 - A plain sum beyond README.md's limit. Ten million cells over 1,000,000 km were 16 cm out, which no real link comes near.
+
+## 2027-01-07, a second review, of 1bd620e
+The code is the same as in the review above, so its findings still stand.
+
+### Bug 1: a map that's renamed during a call is left out, and its outage with it
+**Input.** A collector keeps its newest map as `latest.rain`. When the next one comes, it renames that map for its time, and puts the new one in its place by way of a dot name, as README.md advises. Run this in an empty folder, with a release build of the caller as `storm-report`. The link loses 50 dB on the map of 12:50, and 1 dB on the others.
+
+    make_map() {  # FILE MINUTE RATE
+      { printf 'rain-map 1\norigin_km 0 0\ncell_km 1\ndimensions 900 900\ntime 2027-01-07T12:%s:00Z\n' $2
+        yes "$(yes $3 | head -900 | tr '\n' ' ')" | head -900; } > storm/$1
+    }
+    mkdir storm; echo 'a 0 0.5 1 0.5 23 1 1 10' > links.txt
+    for m in $(seq 10 49); do make_map 12$m.rain $m 1; done
+    make_map latest.rain 50 50; make_map .next 51 1
+    storm-report --outages 150 storm links.txt & sleep 0.1
+    mv storm/latest.rain storm/1250.rain; mv storm/.next storm/latest.rain; wait $!
+
+**Right answer.** The link is down from 12:50 with a peak of 50 dB, or else the call fails. NOTES.md's rule 6 says "Every map in the folder is reported once, in time order, or else the call fails". The map of 12:50 is in the folder, whole and under a map's name, before the call, all through it and after it. A call with no renames reports that outage, and so does one made after them. Unlike the cases in the review above, the folder isn't replaced and no file is rewritten.
+
+**What it did.** In 10 runs of 10 on ext4, and 10 of 10 on tmpfs, it exited with 0 and printed only this:
+
+    a, 23 GHz, margin 10 dB: down 0.0 min, up 43.5 min, unknown 0.0 min
+
+The plain report also leaves out the 50 dB sample, with no warning. With a hold of 66 there's a false gap, `no map from 2027-01-07T12:50:06Z to 2027-01-07T12:51:00Z`, and still no outage.
+
+A single rename can lose a map too, with nothing put in its place. On ext4, with 8,640 small maps, one was renamed from `aNNNNN.rain` to `bNNNNN.rain` within about 3 ms of the caller's start. In 33 runs of 300 it exited with 0 and printed 8,639 samples. The other runs printed them all, or failed.
+
+### Bug 2, a small one: exact ties don't always go to the first
+**Input.** Maps have origin 0 0, cells of 1 km and one row.
+- For a peak, the maps are `1 1 3` at 12:00 and `3 1 1` at 12:05, as when a shower moves along a link. Run `--outages 300` with the line `east 0 0.5 3 0.5 23 0.1286 1.0214 0.5`.
+- For top cells, the map is `4 3` and then 43 zeros. Run the plain report with the line `a 0.25 0.5 43.5 0.5 23 1 1 10`.
+
+**Right answer.** The peak is at 12:00, since the link has 2 km at 1 mm/h and 1 km at 3 mm/h on both maps, and NOTES.md says "at the earliest time if several tie". The top cells are (0,0) and then (1,0), since 0.75 km at 4 and 1 km at 3 are both exactly 3 dB, and NOTES.md says "Ties are in the order of the path". Neither rule makes an exception for rounding.
+
+**What it did.** It printed `peak 0.65 dB at 2027-01-07T12:05:00Z`, though the same link with its ends swapped got 12:00. Of the 343 rows of three rates from 1 to 7, each followed by its mirror image, 45 got the later time. The top cells were `(1,0) 3.00  (0,0) 3.00`, which was the only wrong order in 174 such ties. The printed decibels were right in both examples.
+
+### For the owner to decide
+Each of these was seen.
+- **Tiles of one scan hide each other if their times differ at all.** A western tile of 12:00:00 had a link down at 40 dB, and an eastern one of 12:00:01 didn't cover it. With a hold of 300 the link was down for one second, and then unknown, with totals of `down 0.0 min` and `unknown 5.0 min`. That follows NOTES.md. Should a map end another's hold for a link that it doesn't cover?
+- **A compressed map is passed over with no warning.** After `gzip 1205.rain`, the plain report just lacks that sample, and with a hold of 900 the map before it stands in its place. NOTES.md allows that.
+- **Long storms take a lot of memory.** With 4,000 links and 3 top cells, `analyze_storm` peaked at 4.3 GB for a week of five-minute maps, and 12.9 GB for three weeks. That's about three times what stays in use once it returns. The three weeks also held the thread for 8 seconds at the end, without yielding.
+- **Some editors' links files are misread.** After a byte order mark, a `#` comment on line 1 is a bad line, and a link that's commented out there as `#a …` is reported. A file with bare CR line endings that starts with a comment prints nothing, and exits with 0.
+
+### What else was tried, with no bug found
+- 280,875 values of `R^alpha` against 50-digit arithmetic, since README.md says that its accuracy isn't proved. The worst relative error was 1.2e-16. Each rate was read as the nearest float, even halfway cases of over 800 digits.
+- A host that made 240,000 good, failed and rejected calls, used 15,000 short threads, and dropped 1,500 calls. No memory or file descriptors leaked.
+- Calls under a storm of signals, after a fork, with no file descriptor or just one to spare, under 858 memory limits, and 2,000 at once on one thread. Each gave the right answer or a clear error.
+- About 8,000 calls while maps were replaced under their own names by renaming, on ext4 and tmpfs. None was lost or repeated.
+- A map of 4.5 GB, 200 MB of zero bytes, and 30,000 maps as symbolic links, as hard links or with Latin-1 names. None took over 10 seconds. The outages of 4,000 links grew in step with the maps, to 30 seconds and 1.2 GB for 90 days of small ones.
+- Absolute, looping and dangling symbolic links, far-off file dates, rates and a wet loss of -0, links from a pipe, and output to a full disk.
