@@ -493,3 +493,107 @@ test "an outage analysis fails if it's canceled, or its folder is replaced" {
     )
   }
 }
+
+// Changes to the folder during a call.
+
+// A change to the files in maps/. A map is given by its minute past 12:00 and its one rain rate.
+type Change =
+  | rewrite(file: Text, minute: Int, rate: Int)
+  | replace(file: Text, minute: Int, rate: Int)
+  | remake_folder
+
+fn even_map(minute: Int, rate: Int) -> Text {
+  map_file(["{rate}"], "2027-01-07T12:{minute.zero_pad(2)}:00Z")
+}
+
+fn make(change: Change) {
+  match change {
+    :rewrite(file, minute, rate) => expect Fs.write("maps/{file}", even_map(minute, rate)) is :done
+    :replace(file, minute, rate) => io.save("maps/{file}", even_map(minute, rate))
+    :remake_folder => {
+      io.remove_tree("maps")
+      io.make_folders("maps")
+    }
+  }
+}
+
+// Where in a call a change is made. Its reads are counted from 0.
+type Timing = before_read(Int) | after_read(Int)
+
+// Makes each change at its point in a call.
+type Meddler { plan: List<(Timing, Change)>, reads: Int = 0 }
+
+Meddler is Fs {
+  forward begin,
+    list,
+    write,
+    list_with_stat,
+    stat_path,
+    prefetch,
+    mkdir,
+    mkdir_above,
+    rename,
+    remove
+
+  fn read(edit self, at: system.At, max_bytes: Int) -> Fs.read {
+    @meddle(:before_read(@reads))
+    contents = Fs.read(at, max_bytes)
+    @meddle(:after_read(@reads))
+    @reads += 1
+    contents
+  }
+}
+
+fn Meddler.meddle(self, now: Timing) {
+  for (timing, change) in @plan {
+    if timing == now {
+      make(change) catch e { panic("couldn't change the folder: {e}") }
+    }
+  }
+}
+
+// What either analysis says of a link that loses as many dB as the rate.
+fn answer(is_outages: Bool) -> List<Text> {
+  subject = with_margin(link((0.0, 0.5), (1.0, 0.5)))
+  if is_outages {
+    return spells_of(analyze_outages("maps", [subject], 150).histories[0])
+  }
+
+  outline(analyze_storm("maps", [subject.link], 0).series[0])
+}
+
+// Returns the answer of a call that meets these changes after its first map, or none if it fails
+// and says that something changed.
+fn answer_during(changes: [Change], is_outages: Bool) -> List<Text>? {
+  with Fs = Meddler { plan: changes.map(change => (Timing.after_read(0), change)) } {
+    answer(is_outages) catch problem {
+      expect "{problem}".contains("changed")
+      return none
+    }
+  }
+}
+
+fn forty_maps(rate: Int) -> List<Change> {
+  List.filled_by(40, i => Change.rewrite("12{10 + i}.rain", 10 + i, rate))
+}
+
+fn begin_with(changes: [Change]) {
+  io.make_folders("maps")
+  for change in changes { make(change) }
+}
+
+test "a storm that takes another's place during a call isn't mixed with it" {
+  is_outages = each(false, true)
+  begin_with(forty_maps(1))
+  before = answer(is_outages)
+
+  // Like ext4, the fake disk gives a new folder the identity of one that was just removed.
+  changes = each(
+    [Change.remake_folder] + forty_maps(50),
+    List.filled_by(40, i => Change.replace("12{10 + i}.rain", 10 + i, 50)),
+    forty_maps(50),
+  )
+  if answer_during(changes, is_outages) is some(during) {
+    expect during == before or during == answer(is_outages)
+  }
+}

@@ -245,6 +245,42 @@ fn a_call_fails_if_the_link_to_its_folder_is_moved() {
     assert!(matches!(block_on(call), Err(Error::Failed(Problem::FolderReplaced))));
 }
 
+/// Returns the link's losses from a call that meets `change` part of the way through, or none if
+/// the call fails and says that something changed.
+fn losses_during(folder: &Path, change: impl FnOnce()) -> Option<Vec<f64>> {
+    let links = [unit_link()];
+    let call = begin(analyze_storm(folder.to_str().unwrap(), &links, 3));
+    change();
+    match block_on(call) {
+        Ok(storm) => Some(decibels(&storm.series[0])),
+        Err(error) => {
+            assert!(error.to_string().contains("changed"), "{error}");
+            None
+        }
+    }
+}
+
+#[test]
+fn a_folder_that_is_deleted_and_made_again_is_not_mixed_with_the_old_one() {
+    let folder = slow_folder("remade", 1.0);
+    let losses = losses_during(&folder, || drop(slow_folder("remade", 50.0)));
+    assert!(losses.iter().all(|all| all == &[1.0; 5] || all == &[50.0; 5]), "{losses:?}");
+}
+
+#[test]
+fn maps_that_are_rewritten_with_their_old_sizes_and_dates_are_not_mixed() {
+    let folder = slow_folder("rewritten", 1.0);
+    let losses = losses_during(&folder, || {
+        for minute in 0..5 {
+            let file = folder.join(format!("{minute}.rain"));
+            let modified = file.metadata().unwrap().modified().unwrap();
+            write_map(file.clone(), minute, 1000, 5.0);
+            fs::File::open(file).unwrap().set_modified(modified).unwrap();
+        }
+    });
+    assert!(losses.iter().all(|all| all == &[1.0; 5] || all == &[5.0; 5]), "{losses:?}");
+}
+
 #[test]
 fn a_million_cells_add_up_to_the_length_of_their_path() {
     let grid =
