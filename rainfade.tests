@@ -500,6 +500,8 @@ test "an outage analysis fails if it's canceled, or its folder is replaced" {
 type Change =
   | rewrite(file: Text, minute: Int, rate: Int)
   | replace(file: Text, minute: Int, rate: Int)
+  // This rewrites a map and then puts its modification time back, as `cp -p` can.
+  | disguise(file: Text, minute: Int, rate: Int)
   | remake_folder
 
 fn even_map(minute: Int, rate: Int) -> Text {
@@ -510,6 +512,11 @@ fn make(change: Change) {
   match change {
     :rewrite(file, minute, rate) => expect Fs.write("maps/{file}", even_map(minute, rate)) is :done
     :replace(file, minute, rate) => io.save("maps/{file}", even_map(minute, rate))
+    :disguise(file, minute, rate) => {
+      old_file = io.stat("maps/{file}") else return
+      make(:rewrite(file, minute, rate))
+      file_details.set_times("maps/{file}", old_file.modified, old_file.modified)
+    }
     :remake_folder => {
       io.remove_tree("maps")
       io.make_folders("maps")
@@ -518,10 +525,17 @@ fn make(change: Change) {
 }
 
 // Where in a call a change is made. Its reads are counted from 0.
-type Timing = before_read(Int) | after_read(Int)
+type Point = before_read | after_read
+type Count = Int where 0 <= it <= 5
+type Step { point: Point, count: Count, change: Change }
 
-// Makes each change at its point in a call.
-type Meddler { plan: List<(Timing, Change)>, reads: Int = 0 }
+// Makes each change at its point in a call, and keeps the whole answer from after each one.
+type Meddler {
+  plan: List<Step>,
+  is_outages: Bool,
+  reads: Int = 0,
+  whole_answers: List<List<Text>> = [],
+}
 
 Meddler is Fs {
   forward begin,
@@ -536,19 +550,19 @@ Meddler is Fs {
     remove
 
   fn read(edit self, at: system.At, max_bytes: Int) -> Fs.read {
-    @meddle(:before_read(@reads))
+    @meddle(:before_read, @reads)
     contents = Fs.read(at, max_bytes)
-    @meddle(:after_read(@reads))
+    @meddle(:after_read, @reads)
     @reads += 1
     contents
   }
 }
 
-fn Meddler.meddle(self, now: Timing) {
-  for (timing, change) in @plan {
-    if timing == now {
-      make(change) catch e { panic("couldn't change the folder: {e}") }
-    }
+fn Meddler.meddle(edit self, point: Point, count: Int) {
+  for step in @plan {
+    if step.point != point or step.count != count { continue }
+    make(step.change) catch e { panic("couldn't change the folder: {e}") }
+    @whole_answers.push(answer(@is_outages) catch e { ["{e}"] })
   }
 }
 
@@ -565,7 +579,8 @@ fn answer(is_outages: Bool) -> List<Text> {
 // Returns the answer of a call that meets these changes after its first map, or none if it fails
 // and says that something changed.
 fn answer_during(changes: [Change], is_outages: Bool) -> List<Text>? {
-  with Fs = Meddler { plan: changes.map(change => (Timing.after_read(0), change)) } {
+  plan = changes.map(change => Step { point: :after_read, count: 0, change })
+  with Fs = Meddler { plan, is_outages } {
     answer(is_outages) catch problem {
       expect "{problem}".contains("changed")
       return none
@@ -595,5 +610,43 @@ test "a storm that takes another's place during a call isn't mixed with it" {
   )
   if answer_during(changes, is_outages) is some(during) {
     expect during == before or during == answer(is_outages)
+  }
+}
+
+type Slot = Int where 0 <= it <= 2
+type Way = rewrite | replace | disguise
+type Move { point: Point, count: Count, way: Way, slot: Slot }
+
+// Each move writes a rate of its own, with the same number of digits.
+fn plan_of(moves: [Move]) -> List<Step> {
+  List.filled_by(moves.size, i => {
+    Move { point, count, way, slot } = moves[i]
+    file = "{slot}.rain"
+    change: Change = match way {
+      :rewrite => :rewrite(file, slot, 20 + i)
+      :replace => :replace(file, slot, 20 + i)
+      :disguise => :disguise(file, slot, 20 + i)
+    }
+
+    Step { point, count, change }
+  })
+}
+
+test "however its maps change, a call has the answer of one moment or says that they changed" (
+  moves: List<Move>,
+  is_outages: Bool,
+) {
+  begin_with(List.filled_by(3, slot => Change.rewrite("{slot}.rain", slot, 10 + slot)))
+
+  // With many moves, nearly every call would fail.
+  plan = plan_of(moves.first_items(4))
+  var meddler = Meddler { plan, is_outages, whole_answers: [answer(is_outages)] }
+  with Fs = edit meddler {
+    during = answer(is_outages) catch problem {
+      expect "{problem}".contains("changed") and Fs.whole_answers.size > 1
+      return
+    }
+
+    expect Fs.whole_answers.has(during)
   }
 }
