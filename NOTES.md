@@ -10,7 +10,7 @@ None.
 4. A link whose endpoints coincide crosses one cell, with zero length and zero attenuation, whatever its wet loss.
 5. A link that leaves the grid, or crosses a missing cell, is flagged and never given a number.
 6. Every map in the folder is reported once, in time order, or else the call fails. A canceled call never returns part of a storm.
-7. No file is read outside the folder that the caller granted. A series never mixes the maps of two folders.
+7. No file is read outside the folder that the caller granted. One answer never mixes the maps of two folders, or maps from before a replacement with maps from after it.
 8. No attenuation is ever worked out from a rate above 3,000 mm/h. A map that has one is malformed, whether or not a link crosses that cell.
 9. A map is named among the repeated times exactly when another map of the storm has its time, and then only once.
 10. Neither the limit on rain nor a repeated time changes the maps or the series of a folder that has no rate above the limit.

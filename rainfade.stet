@@ -7,6 +7,7 @@ import grants
 import io
 import system { FsError }
 import tasks
+import xxh
 
 import ./src/fade { Link, Reading }
 import ./src/grid { Grid }
@@ -178,6 +179,8 @@ pub type Problem =
   | canceled
   // The caller's path came to lead to another folder during the call.
   | folder_replaced
+  // A map was renamed, removed, replaced or rewritten during the call.
+  | maps_changed
 
 Problem is Shown {
   fn text(self) -> Text {
@@ -186,7 +189,8 @@ Problem is Shown {
       :unreadable_map(file, reason) => "can't read {file}: {reason}"
       :bad_map(file, line, expected) => "{file}, line {line}: expected {expected.description}"
       :canceled => "the analysis was canceled"
-      :folder_replaced => "the folder of maps was replaced during the analysis"
+      :folder_replaced => "the folder of maps changed during the analysis: it was replaced"
+      :maps_changed => "the folder's maps changed during the analysis"
     }
   }
 }
@@ -389,8 +393,8 @@ fn seen_by(traced: [TracedMap<Finding>], link: Size) -> List<Observation> {
 }
 
 // Calls `trace_link` for each link on each of the folder's maps, and returns the maps in time
-// order. Each file is read once, and only one map is in memory at a time. A file's name says
-// nothing about its time, so it's the results that are sorted.
+// order. Only one map is in memory at a time. A file's name says nothing about its time, so it's
+// the results that are sorted.
 fn trace_folder<L, T: Owned>(
   path: Str,
   links: [L],
@@ -414,7 +418,7 @@ fn trace_folder<L, T: Owned>(
   names = folder.list_names(".") catch e { fail unless_canceled(:unreadable_folder(e.reason)) }
   files = names.filter(name => is_map_name(name))
 
-  var traced = List<TracedMap<T>>()
+  var traced = List<TracedMap<T>>(), checksums = List<u64>()
   for i, file in files {
     invariant traced.map(map => map.summary.file) == files[..i]
     invariant every each in traced {
@@ -426,9 +430,18 @@ fn trace_folder<L, T: Owned>(
     invariant must_stop.calls.size >= grants.Readable.read.calls.size
     invariant grants.Readable.stat.calls.size > grants.Readable.read.calls.size
 
-    if must_stop() { fail Problem.canceled }
-    check_still_leads_to(folder, granted)
-    traced.push(trace_map(file, read_map(folder, file), links, trace_link))
+    contents = read_map(folder, granted, file)
+    checksums.push(xxh.xxh64(contents))
+    map = rain_map.parse(contents) catch e { fail Problem.bad_map(file, e.line, e.expected) }
+    traced.push(trace_map(file, map, links, trace_link))
+  }
+
+  // If every file still holds what it did, they all held it at one moment, which is now. Sizes and
+  // modification times can't show that, since a new map may have the old one's.
+  for i, file in files {
+    if xxh.xxh64(read_map(folder, granted, file)) != checksums[i] {
+      fail_as_changed(folder, granted)
+    }
   }
 
   check_still_leads_to(folder, granted)
@@ -445,20 +458,23 @@ fn check_still_leads_to(folder: grants.Readable, granted: io.Stat) fails Problem
   if not look_up(folder).is_same_file(granted) { fail Problem.folder_replaced }
 }
 
+// Another folder's maps look changed too, but then it's the folder that's reported.
+fn fail_as_changed(folder: grants.Readable, granted: io.Stat) -> never fails Problem {
+  check_still_leads_to(folder, granted)
+  fail Problem.maps_changed
+}
+
 // Hidden files are passed over, such as the `._x.rain` that a Mac leaves beside `x.rain`.
 fn is_map_name(name: Str) -> Bool {
   name.lower_ascii().ends_with(".rain") and not name.starts_with(".")
 }
 
-fn read_map(folder: grants.Readable, file: Str) -> RainMap fails Problem {
-  claim if succeeds {
-    any rain_map.parse(contents) returned map {
-      was_read(file, contents) and identical(map, result)
-    }
-  }
+fn read_map(folder: grants.Readable, granted: io.Stat, file: Str) -> List<u8> fails Problem {
+  claim if succeeds { was_read(file, result) }
 
-  contents = folder.read(file) catch e { fail unless_canceled(:unreadable_map(file, e.reason)) }
-  rain_map.parse(contents) catch e { fail Problem.bad_map(file, e.line, e.expected) }
+  if must_stop() { fail Problem.canceled }
+  check_still_leads_to(folder, granted)
+  folder.read(file) catch e { fail unless_canceled(:unreadable_map(file, e.reason)) }
 }
 
 // Lets other tasks run, and returns true if this one has been canceled.

@@ -608,9 +608,8 @@ test "a storm that takes another's place during a call isn't mixed with it" {
     List.filled_by(40, i => Change.replace("12{10 + i}.rain", 10 + i, 50)),
     forty_maps(50),
   )
-  if answer_during(changes, is_outages) is some(during) {
-    expect during == before or during == answer(is_outages)
-  }
+  during = answer_during(changes, is_outages)
+  expect during is none or during == before or during == answer(is_outages)
 }
 
 type Slot = Int where 0 <= it <= 2
