@@ -326,7 +326,7 @@ fn save_maps(maps: [(Str, Str)]) {
 }
 
 fn clock(moment: Moment) -> Text {
-  "{moment}".trim_prefix("2027-01-07T").trim_suffix(":00.000Z")
+  "{moment}".trim_prefix("2027-01-07T").trim_suffix(".000Z").trim_suffix(":00")
 }
 
 fn spells_of(history: History) -> List<Text> {
@@ -502,6 +502,10 @@ type Change =
   | replace(file: Text, minute: Int, rate: Int)
   // This rewrites a map and then puts its modification time back, as `cp -p` can.
   | disguise(file: Text, minute: Int, rate: Int)
+  // This is a rewrite that has only got as far as emptying the file.
+  | empty(file: Text)
+  | rename(from: Text, to: Text)
+  | remove(file: Text)
   | remake_folder
 
 fn even_map(minute: Int, rate: Int) -> Text {
@@ -517,6 +521,9 @@ fn make(change: Change) {
       make(:rewrite(file, minute, rate))
       file_details.set_times("maps/{file}", old_file.modified, old_file.modified)
     }
+    :empty(file) => expect Fs.write("maps/{file}", "") is :done
+    :rename(from, to) => io.rename("maps/{from}", "maps/{to}")
+    :remove(file) => io.remove("maps/{file}")
     :remake_folder => {
       io.remove_tree("maps")
       io.make_folders("maps")
@@ -524,8 +531,8 @@ fn make(change: Change) {
   }
 }
 
-// Where in a call a change is made. Its reads are counted from 0.
-type Point = before_read | after_read
+// Where in a call a change is made. Its listings and its reads are each counted from 0.
+type Point = during_listing | after_listing | before_read | after_read
 type Count = Int where 0 <= it <= 5
 type Step { point: Point, count: Count, change: Change }
 
@@ -533,21 +540,27 @@ type Step { point: Point, count: Count, change: Change }
 type Meddler {
   plan: List<Step>,
   is_outages: Bool,
+  listings: Int = 0,
   reads: Int = 0,
   whole_answers: List<List<Text>> = [],
 }
 
 Meddler is Fs {
-  forward begin,
-    list,
-    write,
-    list_with_stat,
-    stat_path,
-    prefetch,
-    mkdir,
-    mkdir_above,
-    rename,
-    remove
+  forward begin, write, list_with_stat, stat_path, prefetch, mkdir, mkdir_above, rename, remove
+
+  // A long listing may miss any name that comes or goes meanwhile, and this one misses them all.
+  fn list(edit self, at: system.At) -> Fs.list {
+    earlier = Fs.list(at)
+    @meddle(:during_listing, @listings)
+    later = Fs.list(at)
+    @meddle(:after_listing, @listings)
+    @listings += 1
+    if earlier is :ok(names) and later is :ok(kept) {
+      return :ok(names.filter(name => kept.has(name)))
+    }
+
+    later
+  }
 
   fn read(edit self, at: system.At, max_bytes: Int) -> Fs.read {
     @meddle(:before_read, @reads)
@@ -576,10 +589,10 @@ fn answer(is_outages: Bool) -> List<Text> {
   outline(analyze_storm("maps", [subject.link], 0).series[0])
 }
 
-// Returns the answer of a call that meets these changes after its first map, or none if it fails
-// and says that something changed.
-fn answer_during(changes: [Change], is_outages: Bool) -> List<Text>? {
-  plan = changes.map(change => Step { point: :after_read, count: 0, change })
+// Returns the answer of a call that meets these changes, by default after its first map, or none if
+// it fails and says that something changed.
+fn answer_during(changes: [Change], is_outages: Bool, point: Point = :after_read) -> List<Text>? {
+  plan = changes.map(change => Step { point, count: 0, change })
   with Fs = Meddler { plan, is_outages } {
     answer(is_outages) catch problem {
       expect "{problem}".contains("changed")
@@ -610,6 +623,54 @@ test "a storm that takes another's place during a call isn't mixed with it" {
   )
   during = answer_during(changes, is_outages)
   expect during is none or during == before or during == answer(is_outages)
+}
+
+test "a map that's renamed, and has another put in its place, isn't left out" {
+  is_outages = each(false, true)
+  begin_with(forty_maps(1) + [Change.rewrite("latest.rain", 50, 50), :rewrite(".next", 51, 1)])
+  before = answer(is_outages)
+
+  changes = [Change.rename("latest.rain", "1250.rain"), :rename(".next", "latest.rain")]
+  during = answer_during(changes, is_outages, each(Point.all))
+  after = answer(is_outages)
+  expect during is none or during == before or during == after
+
+  expect after
+    == if is_outages {
+      ["up 12:10-12:50", "down 12:50-12:51, 50 dB at 12:50", "up 12:51-12:53:30"]
+    } else {
+      List<Text>.filled(40, "1 dB") + ["50 dB", "1 dB"]
+    }
+}
+
+test "a map that's renamed while the folder is listed isn't left out" {
+  is_outages = each(false, true)
+  begin_with(forty_maps(1) + [Change.rewrite("a.rain", 50, 50)])
+  whole = answer(is_outages)
+
+  during = answer_during([:rename("a.rain", "b.rain")], is_outages, :during_listing)
+  expect during is none or during == whole
+}
+
+test "a map that's removed or half rewritten before its turn is reported as a change" {
+  begin_with(forty_maps(1))
+  change = each(Change.remove("1230.rain"), Change.empty("1230.rain"))
+  expect answer_during([change], each(false, true)) is none
+}
+
+test "adding a map, or changing a file that isn't one, doesn't fail a call" {
+  is_outages = each(false, true)
+  begin_with(forty_maps(1))
+  Fs.write_file("maps/notes.txt", "")
+  before = answer(is_outages)
+
+  changes = [
+    Change.rewrite(".1250.rain", 50, 50),
+    :rename(".1250.rain", "1250.rain"),
+    :remove("notes.txt"),
+  ]
+  during = answer_during(changes, is_outages, each(Point.all))
+  expect during == before or during == answer(is_outages)
 }
 
 type Slot = Int where 0 <= it <= 2

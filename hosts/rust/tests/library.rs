@@ -282,6 +282,24 @@ fn maps_that_are_rewritten_with_their_old_sizes_and_dates_are_not_mixed() {
 }
 
 #[test]
+fn a_map_that_is_renamed_is_not_left_out_even_if_it_was_behind_a_link() {
+    for name in ["latest.rain", "current.txt"] {
+        let folder = slow_folder("renamed", 1.0);
+        write_map(folder.join(name), 5, 1, 50.0);
+        write_map(folder.join(".next"), 6, 1, 1.0);
+        if name != "latest.rain" {
+            symlink(name, folder.join("latest.rain")).unwrap();
+        }
+
+        let losses = losses_during(&folder, || {
+            fs::rename(folder.join(name), folder.join("5.rain")).unwrap();
+            fs::rename(folder.join(".next"), folder.join(name)).unwrap();
+        });
+        assert!(losses.iter().all(|all| all.get(5) == Some(&50.0)), "{losses:?}");
+    }
+}
+
+#[test]
 fn a_million_cells_add_up_to_the_length_of_their_path() {
     let grid =
         Grid { origin: Point { x: 0.0, y: 0.0 }, cell_km: 0.001, columns: 600_000, rows: 600_000 };
