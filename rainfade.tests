@@ -507,6 +507,7 @@ type Change =
   | rename(from: Text, to: Text)
   | remove(file: Text)
   | remake_folder
+  | if_there(file: Text, changes: List<Change>)
 
 fn even_map(minute: Int, rate: Int) -> Text {
   map_file(["{rate}"], "2027-01-07T12:{minute.zero_pad(2)}:00Z")
@@ -528,13 +529,17 @@ fn make(change: Change) {
       io.remove_tree("maps")
       io.make_folders("maps")
     }
+    :if_there(file, changes) => {
+      if io.exists("maps/{file}") {
+        for part in changes { make(part) }
+      }
+    }
   }
 }
 
 // Where in a call a change is made. Its listings and its reads are each counted from 0.
 type Point = during_listing | after_listing | before_read | after_read
-type Count = Int where 0 <= it <= 5
-type Step { point: Point, count: Count, change: Change }
+type Step { point: Point, count: Int, change: Change }
 
 // Makes each change at its point in a call, and keeps the whole answer from after each one.
 type Meddler {
@@ -673,8 +678,24 @@ test "adding a map, or changing a file that isn't one, doesn't fail a call" {
   expect during == before or during == answer(is_outages)
 }
 
-type Slot = Int where 0 <= it <= 2
-type Way = rewrite | replace | disguise
+test "a call ends, with every map that it began with, though maps and other files keep coming" {
+  begin_with(forty_maps(1))
+  plan = List.filled_by(200, count => Step {
+    point: :during_listing,
+    count: count / 2,
+    change: :replace(if count % 2 == 0 { "new{count}.rain" } else { "notes.txt" }, 50, 2),
+  })
+
+  with Fs = Meddler { plan, is_outages: false } {
+    expect answer(false).filter(sample => sample != "2 dB") == List<Text>.filled(40, "1 dB")
+    expect Fs.listings < 100
+  }
+}
+
+// The folder begins with maps in the first three slots.
+type Slot = Int where 0 <= it <= 4
+type Count = Int where 0 <= it <= 5
+type Way = rewrite | replace | disguise | remove | rename(Slot) | rotate(Slot)
 type Move { point: Point, count: Count, way: Way, slot: Slot }
 
 // Each move writes a rate of its own, with the same number of digits.
@@ -682,13 +703,16 @@ fn plan_of(moves: [Move]) -> List<Step> {
   List.filled_by(moves.size, i => {
     Move { point, count, way, slot } = moves[i]
     file = "{slot}.rain"
-    change: Change = match way {
-      :rewrite => :rewrite(file, slot, 20 + i)
-      :replace => :replace(file, slot, 20 + i)
-      :disguise => :disguise(file, slot, 20 + i)
+    changes: List<Change> = match way {
+      :rewrite => [:rewrite(file, slot, 20 + i)]
+      :replace => [:replace(file, slot, 20 + i)]
+      :disguise => [:disguise(file, slot, 20 + i)]
+      :remove => [:remove(file)]
+      :rename(to) => [:rename(file, "{to}.rain")]
+      :rotate(to) => [:rename(file, "{to}.rain"), :replace(file, 10 + i, 20 + i)]
     }
 
-    Step { point, count, change }
+    Step { point, count, change: :if_there(file, changes) }
   })
 }
 

@@ -6,6 +6,7 @@ use std::os::unix::ffi::OsStrExt;
 use std::os::unix::fs::symlink;
 use std::path::{Path, PathBuf};
 use std::pin::Pin;
+use std::sync::atomic::{AtomicBool, Ordering};
 use std::sync::Arc;
 use std::task::{Context, Wake};
 use std::{fs, process, thread};
@@ -297,6 +298,51 @@ fn a_map_that_is_renamed_is_not_left_out_even_if_it_was_behind_a_link() {
         });
         assert!(losses.iter().all(|all| all.get(5) == Some(&50.0)), "{losses:?}");
     }
+}
+
+/// Calls the library again and again while another thread keeps calling `change`. The folder has
+/// too many maps for the system to list in one go. Returns how many of them each call reported.
+fn counts_during(test: &str, change: fn(&Path, usize)) -> Vec<Result<usize, String>> {
+    let folder = new_folder(test);
+    for i in 0..1000 {
+        write_map(folder.join(format!("{i:060}.rain")), i, 1, 1.0);
+    }
+    fs::rename(folder.join(format!("{:060}.rain", 0)), folder.join("0.rain")).unwrap();
+
+    let is_done = AtomicBool::new(false);
+    thread::scope(|scope| {
+        scope.spawn(|| {
+            (0..).take_while(|_| !is_done.load(Ordering::Relaxed)).for_each(|i| change(&folder, i))
+        });
+        let call = |_| analyze(&folder, &[unit_link()]).map_err(|error| error.to_string());
+        let storms: Vec<_> = (0..20).map(call).collect();
+        is_done.store(true, Ordering::Relaxed);
+
+        let count =
+            |storm: Storm| decibels(&storm.series[0]).iter().filter(|&&db| db == 1.0).count();
+        storms.into_iter().map(|storm| storm.map(count)).collect()
+    })
+}
+
+#[test]
+fn a_map_that_keeps_being_renamed_is_reported_once_or_the_call_says_so() {
+    let counts = counts_during("restless", |folder, i| {
+        let name = |i| folder.join(format!("{i}.rain"));
+        fs::rename(name(i), name(i + 1)).unwrap();
+    });
+    let changed = Err(Problem::MapsChanged.to_string());
+    assert!(counts.iter().all(|count| count == &Ok(1000) || count == &changed), "{counts:?}");
+}
+
+#[test]
+fn maps_and_other_files_that_keep_coming_never_fail_a_call() {
+    let counts = counts_during("busy", |folder, i| {
+        write_map(folder.join(".next"), 1000, 1, 2.0);
+        let is_map = i % 10 == 0 && i < 5000;
+        let name = if is_map { format!("new{i}.rain") } else { "notes.txt".into() };
+        fs::rename(folder.join(".next"), folder.join(name)).unwrap();
+    });
+    assert_eq!(counts, vec![Ok(1000); 20]);
 }
 
 #[test]
