@@ -9,7 +9,7 @@ None.
 3. A cell is only credited with path that lies inside it, or by a corner within 2 micrometres of it. A path through a corner steps diagonally, and the two cells that it only touches get nothing.
 4. A link whose endpoints coincide crosses one cell, with zero length and zero attenuation, whatever its wet loss.
 5. A link that leaves the grid, or crosses a missing cell, is flagged and never given a number.
-6. Every map in the folder is reported once, in time order, or else the call fails. A canceled call never returns part of a storm.
+6. Every map that's in the folder all through a call is reported once, in time order, even if it's renamed, or else the call fails. A canceled call never returns part of a storm.
 7. No file is read outside the folder that the caller granted. One answer never mixes the maps of two folders, or maps from before a replacement with maps from after it.
 8. No attenuation is ever worked out from a rate above 3,000 mm/h. A map that has one is malformed, whether or not a link crosses that cell.
 9. A map is named among the repeated times exactly when another map of the storm has its time, and then only once.
@@ -19,6 +19,8 @@ None.
 13. The outage analysis reads a folder by the same rules as the storm analysis, and returns the same map summaries and repeated times.
 14. With a wet loss of 0, every answer is what the cells alone give.
 15. A wet loss never lowers an attenuation, and never raises it by more than twice that loss, apart from rounding.
+16. If maps are renamed, removed, replaced or rewritten during a call, it gives the whole answer from before or from after, or else it fails. Unless a map or the folder couldn't be read, the failure says that something changed.
+17. Adding a map under a new name, or changing a file that isn't a map, never fails a call.
 
 ## Other rules
 - Coordinates are kilometres on the plane that a map's origin and cell size are given in, and not column and row numbers. So a link stays where it is when the grid changes between maps.
@@ -26,6 +28,7 @@ None.
 - A missing cell flags its map, which has a count of them. Only the links that cross one lose their number.
 - A path that crosses a grid line within 2 micrometres of a corner, measured along that line, goes through the corner. A cell is at least a millimetre wide.
 - One bad map fails the whole storm, even if it's only still being written, or is a subfolder named like a map.
+- A map that's only touched, or replaced by an exact copy, may count as changed. A new owner, mode or hard link doesn't. A map that's a symbolic link changes when the file that it leads to does.
 - The grid's border counts as on the grid. A link that's partly off it gets no partial figure, and is flagged as off the grid even if it also crosses a missing cell or has no length.
 - A path that runs along a grid line belongs to the cells on the side of higher x or y, or on the far border to the last column or row. So does a link with no length that sits on a line.
 - A path that runs almost along a grid line is within 2 micrometres of several corners. It steps at the one that's nearest to where it crosses the line, or at none if that's midway between two.

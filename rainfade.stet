@@ -217,6 +217,8 @@ export fn analyze_storm(folder: Str, links: [Link], top_cells: Size) waits -> St
   claim never uses files except [
     grants.Readable.stat,
     grants.Readable.list_names,
+    grants.Readable.open,
+    io.File.stat,
     grants.Readable.read,
   ]
 
@@ -283,6 +285,8 @@ export fn analyze_outages(folder: Str, links: [LinkMargin], hold_seconds: Hold) 
   claim never uses files except [
     grants.Readable.stat,
     grants.Readable.list_names,
+    grants.Readable.open,
+    io.File.stat,
     grants.Readable.read,
   ]
 
@@ -413,55 +417,112 @@ fn trace_folder<L, T: Owned>(
     }
   }
 
-  folder = grants.readable(system.any_path(path))
-  granted = look_up(folder)
-  names = folder.list_names(".") catch e { fail unless_canceled(:unreadable_folder(e.reason)) }
-  files = names.filter(name => is_map_name(name))
+  folder = Folder { path, granted: look_up(path) }
+  listed = folder.list_maps()
 
   var traced = List<TracedMap<T>>(), checksums = List<u64>()
-  for i, file in files {
-    invariant traced.map(map => map.summary.file) == files[..i]
-    invariant every each in traced {
-      any rain_map.parse(contents) returned map {
-        was_read(each.summary.file, contents) and is_traced_on(each, map, links, trace_link)
-      }
-    }
-
-    invariant must_stop.calls.size >= grants.Readable.read.calls.size
-    invariant grants.Readable.stat.calls.size > grants.Readable.read.calls.size
-
-    contents = read_map(folder, granted, file)
+  for i, each in listed {
+    contents = folder.read_map(each)
+    folder.check_stamp(each)
     checksums.push(xxh.xxh64(contents))
-    map = rain_map.parse(contents) catch e { fail Problem.bad_map(file, e.line, e.expected) }
-    traced.push(trace_map(file, map, links, trace_link))
+    map = rain_map.parse(contents) catch e { fail Problem.bad_map(each.file, e.line, e.expected) }
+    traced.push(trace_map(each.file, map, links, trace_link))
   }
 
-  // If every file still holds what it did, they all held it at one moment, which is now. Sizes and
-  // modification times can't show that, since a new map may have the old one's.
-  for i, file in files {
-    if xxh.xxh64(read_map(folder, granted, file)) != checksums[i] {
-      fail_as_changed(folder, granted)
-    }
+  // If every file still holds what it did, they all held it at one moment, which is now. Stamps
+  // can't show that, since a new map may have the old one's.
+  for i, each in listed {
+    if xxh.xxh64(folder.read_map(each)) != checksums[i] { folder.fail_as_changed() }
   }
 
-  check_still_leads_to(folder, granted)
+  _ = folder.check_identity()
   in_time_order(traced)
 }
 
-// Returns the folder that the grant leads to now.
-fn look_up(folder: grants.Readable) -> io.Stat fails Problem {
-  found = folder.stat(".") catch e { fail unless_canceled(:unreadable_folder(e.reason)) }
-  found else fail Problem.unreadable_folder(:missing)
+// The caller's path, and the folder that it led to when the call began.
+data Folder { path: Str, granted: io.Stat }
+
+// The identity, size and modification time of the file that a name leads to.
+type Stamp = found(io.Stat) | missing | unreadable(FsError)
+
+data ListedMap { file: Text, stamp: Stamp }
+
+// A folder that's changing all the time is listed this often. Each listing has about an even chance
+// of seeing a map that's renamed without a pause.
+const most_listings = 30
+
+// Returns the maps in the order of their names.
+//
+// A listing may miss a map that's renamed meanwhile, and a name may pass to another map before it's
+// stamped. Either would later look like a map that had been added. So this lists the folder until
+// nothing has changed since the stamps were taken. It can't insist on that, since adding a file
+// mustn't fail a call.
+fn Folder.list_maps(self) -> List<ListedMap> fails Problem {
+  var files = List<Text>(), stamps = Map<Text, Stamp>()
+  for _ in 0..most_listings {
+    before = @check_identity()
+    earlier = replace(edit files, map_names(@path))
+    if not Set.of(files).has_all(Set.of(earlier)) { @fail_as_changed() }
+    if files == earlier and @check_identity() == before { break }
+
+    for file in files {
+      if must_stop() { fail Problem.canceled }
+      if not stamps.has(file) { stamps[file] = stamp_of(@path, file) }
+    }
+  }
+
+  files.map(file => ListedMap { file, stamp: stamps[file] })
 }
 
-fn check_still_leads_to(folder: grants.Readable, granted: io.Stat) fails Problem {
-  if not look_up(folder).is_same_file(granted) { fail Problem.folder_replaced }
+fn Folder.read_map(self, map: ListedMap) -> List<u8> fails Problem {
+  claim if succeeds { was_read(map.file, result) }
+
+  if must_stop() { fail Problem.canceled }
+  _ = @check_identity()
+  grant_for(@path).read(map.file) catch e {
+    @check_stamp(map)
+    fail unless_canceled(:unreadable_map(map.file, e.reason))
+  }
+}
+
+// Fails unless the map's name leads to the file that was listed, and that hasn't been written
+// since.
+fn Folder.check_stamp(self, map: ListedMap) fails Problem {
+  match (map.stamp, stamp_of(@path, map.file)) {
+    (:unreadable(reason), _) | (_, :unreadable(reason)) => {
+      fail unless_canceled(:unreadable_map(map.file, reason))
+    }
+    (then, now) => if now != then { @fail_as_changed() }
+  }
+}
+
+// Returns the folder as it is now, so long as it's the same one.
+fn Folder.check_identity(self) -> io.Stat fails Problem {
+  found = look_up(@path)
+  if not found.is_same_file(@granted) { fail Problem.folder_replaced }
+  found
 }
 
 // Another folder's maps look changed too, but then it's the folder that's reported.
-fn fail_as_changed(folder: grants.Readable, granted: io.Stat) -> never fails Problem {
-  check_still_leads_to(folder, granted)
+fn Folder.fail_as_changed(self) -> never fails Problem {
+  _ = @check_identity()
   fail Problem.maps_changed
+}
+
+fn grant_for(path: Str) -> grants.Readable { grants.readable(system.any_path(path)) }
+
+// Returns the folder that the path leads to now.
+fn look_up(path: Str) -> io.Stat fails Problem {
+  found = grant_for(path).stat(".") catch e { fail unless_canceled(:unreadable_folder(e.reason)) }
+  found else fail Problem.unreadable_folder(:missing)
+}
+
+fn map_names(path: Str) -> List<Text> fails Problem {
+  names = grant_for(path).list_names(".") catch e {
+    fail unless_canceled(:unreadable_folder(e.reason))
+  }
+
+  names.filter(name => is_map_name(name))
 }
 
 // Hidden files are passed over, such as the `._x.rain` that a Mac leaves beside `x.rain`.
@@ -469,12 +530,13 @@ fn is_map_name(name: Str) -> Bool {
   name.lower_ascii().ends_with(".rain") and not name.starts_with(".")
 }
 
-fn read_map(folder: grants.Readable, granted: io.Stat, file: Str) -> List<u8> fails Problem {
-  claim if succeeds { was_read(file, result) }
-
-  if must_stop() { fail Problem.canceled }
-  check_still_leads_to(folder, granted)
-  folder.read(file) catch e { fail unless_canceled(:unreadable_map(file, e.reason)) }
+// The file is opened because a grant's `stat` doesn't follow a symbolic link. A failure waits for
+// the map's turn, so that the first bad map by name is the one that's reported.
+fn stamp_of(path: Str, file: Str) -> Stamp {
+  var grant = grant_for(path)
+  Stamp.found(grant.open(file).stat()) catch e {
+    if e.reason is :missing { :missing } else { :unreadable(e.reason) }
+  }
 }
 
 // Lets other tasks run, and returns true if this one has been canceled.
