@@ -143,6 +143,14 @@ fn an_impossible_link_is_rejected() {
     }
 }
 
+#[test]
+fn the_library_has_no_limit_of_3_on_a_coefficient() {
+    let folder = new_folder("large_k");
+    write_map(folder.join("a.rain"), 0, 1, 2.0);
+    let storm = analyze(&folder, &[Link { k: 23.0, ..unit_link() }]).unwrap();
+    assert_eq!(decibels(&storm.series[0]), [46.0]);
+}
+
 fn outages(folder: &Path, margin_db: f64, hold_seconds: i64) -> Result<Outages, Error<Problem>> {
     let links = [LinkMargin { link: unit_link(), margin_db }];
     block_on(analyze_outages(folder.to_str().unwrap(), &links, hold_seconds))

@@ -324,3 +324,52 @@ fn mistakes_in_a_wet_loss_are_explained() {
         }
     }
 }
+
+/// Returns a folder with one map, of one cell of 1 km with a rate of 2.
+fn one_cell(test: &str) -> String {
+    let folder = new_folder(test);
+    let header = "rain-map 1\norigin_km 0 0\ncell_km 1\ndimensions 1 1";
+    fs::write(folder.join("a.rain"), format!("{header}\ntime 2027-01-07T12:00:00Z\n2\n")).unwrap();
+    folder.to_str().unwrap().to_string()
+}
+
+fn refusals_of_both(folder: &str, links: &str) -> [(Option<i32>, String); 2] {
+    [refusal(&[folder, links]), refusal(&["--outages", "300", folder, links])]
+}
+
+fn above_the_limit(links: &str, line: usize) -> (Option<i32>, String) {
+    let advice = "Check that no number is missing, and note that a name can't have spaces";
+    let message = format!("{links}: line {line}: K and ALPHA can't be above 3. {advice}");
+    (Some(1), format!("storm-report: {message}\n"))
+}
+
+#[test]
+fn a_line_whose_numbers_have_shifted_is_refused() {
+    for line in ["Link 2 0.5 2.5 2.5 0.5 23 0.1286 1.0214", "a 0.5 2.5 2.5 0.5 0.1286 1.0214 20"] {
+        let links = links_file("shifted", &format!("{DIAGONAL} 2\n{line}\n"));
+        assert_eq!(
+            refusals_of_both("examples/storm", &links),
+            [2, 2].map(|line| above_the_limit(&links, line))
+        );
+    }
+
+    let links = links_file("shifted", "Link2 0.5 2.5 2.5 0.5 23 0.1286 1.0214\n");
+    let text = printed(&["examples/storm", &links]);
+    let losses = text.lines().skip(2).map(|line| line.split_whitespace().nth(2).unwrap());
+    assert_eq!(losses.collect::<Vec<_>>(), ["1.51", "3.26", "0.09"]);
+}
+
+#[test]
+fn k_and_alpha_may_be_3_and_no_more() {
+    let folder = one_cell("limit");
+    let links = links_file("limit", "a 0 0.5 1 0.5 23 3 3\n");
+    assert_eq!(printed(&[&folder, &links]), "a, 23 GHz\n    0.0 min   24.00 dB  (0,0) 24.00\n");
+
+    for ending in ["3.01 3", "3 3.01", "3.01 3 10", "3 3.01 10 wet=1", "inf 1 10"] {
+        let links = links_file("limit", &format!("a 0 0.5 1 0.5 23 {ending}\n"));
+        assert_eq!(
+            refusals_of_both(&folder, &links),
+            [1, 1].map(|line| above_the_limit(&links, line))
+        );
+    }
+}
