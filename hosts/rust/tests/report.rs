@@ -373,3 +373,25 @@ fn k_and_alpha_may_be_3_and_no_more() {
         );
     }
 }
+
+#[test]
+fn no_example_link_is_misread_for_a_word_too_many_or_too_few() {
+    for line in include_str!("../../../examples/links.txt").lines().skip(1) {
+        // Each is given a margin of 10, since one of 3 or less would pass for an alpha.
+        let words: Vec<&str> = line.split_whitespace().take(8).chain(["10"]).collect();
+        let without = |i: usize| [&words[..i], &words[i + 1..]].concat();
+        let mut slips: Vec<Vec<&str>> = (0..8).map(without).collect();
+        for numbers in [&words[1..8], &words[1..]] {
+            slips.extend(["1", "2", "East"].map(|part| [&[words[0], part], numbers].concat()));
+        }
+
+        for slip in slips {
+            let text = slip.join(" ");
+            let links = links_file("slip", &text);
+            for (code, message) in refusals_of_both("examples/storm", &links) {
+                assert_eq!(code, Some(1), "{text}");
+                assert!(message.contains("line 1: "), "{text}: {message}");
+            }
+        }
+    }
+}
