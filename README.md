@@ -21,6 +21,11 @@ The report first names any maps that are incomplete, and any that have the same 
        10.0 min    7.69 dB  (3,1) 4.90  (2,1) 2.79
     to-coast, 18 GHz
 
+## The links file
+Each line is a link, as `NAME X1 Y1 X2 Y2 GHZ K ALPHA`, or else it's blank or a comment that starts with `#`. A name can't have spaces.
+
+Real values of k and alpha are below 2, so in both reports a line is refused if either is above 3. That catches most lines whose numbers have shifted, because the name has a space or a number is missing. **It can't catch every slip.** If a number is missing and the margin is 3 dB or less, the plain report takes that margin for alpha. A wrong number that's within the limit passes too. The library itself has no such limit.
+
 ## When each link was down
 Put `--outages HOLD` before the two arguments. Each line of the links file then needs a ninth word, the link's fade margin in dB, which the plain report ignores.
 

@@ -13,6 +13,9 @@ use stet_rainfade::{Cell, Link, LinkMargin, MapSummary, Point, Reading, Repeated
 
 const TOP_CELLS: usize = 3;
 
+/// Real values of k and alpha are below 2, so one above this is some other number of the line.
+const MAX_COEFFICIENT: f64 = 3.0;
+
 fn main() -> ExitCode {
     let args: Vec<OsString> = env::args_os().skip(1).collect();
     let outcome = match args.as_slice() {
@@ -38,8 +41,7 @@ fn main() -> ExitCode {
 
 fn report_fades(folder: &Path, links_file: &Path) -> Result<(), Box<dyn Error>> {
     let folder = as_text(folder)?;
-    let links =
-        read_links(links_file, "NAME X1 Y1 X2 Y2 GHZ K ALPHA", |line| Some(parse_link(line)?.0))?;
+    let links = read_links(links_file, "NAME X1 Y1 X2 Y2 GHZ K ALPHA", |link, _| Some(link))?;
 
     // A program that has an executor would `.await` this instead.
     let storm = stet::block_on(analyze_storm(folder, &links, TOP_CELLS))?;
@@ -54,10 +56,10 @@ fn report_outages(hold: &OsStr, folder: &Path, links_file: &Path) -> Result<(), 
         .filter(|seconds| (1..=86_400).contains(seconds))
         .ok_or("the hold must be a whole number of seconds from 1 to 86,400")?;
     let folder = as_text(folder)?;
-    let links = read_links(links_file, "NAME X1 Y1 X2 Y2 GHZ K ALPHA MARGIN", |line| {
-        let (link, margin_db) = parse_link(line)?;
-        Some(LinkMargin { link, margin_db: margin_db? })
-    })?;
+    let links =
+        read_links(links_file, "NAME X1 Y1 X2 Y2 GHZ K ALPHA MARGIN", |link, margin_db| {
+            Some(LinkMargin { link, margin_db: margin_db? })
+        })?;
 
     let outages = stet::block_on(analyze_outages(folder, &links, hold_seconds))?;
 
@@ -70,16 +72,29 @@ fn as_text(folder: &Path) -> Result<&str, String> {
     folder.to_str().ok_or_else(|| format!("{}: the path isn't UTF-8", folder.display()))
 }
 
-/// Reads a link from each line that isn't blank or a `#` comment.
-fn read_links<T>(file: &Path, form: &str, parse: fn(&str) -> Option<T>) -> Result<Vec<T>, String> {
+/// Reads a link from each line that isn't blank or a `#` comment. `make` is given the link and its
+/// margin, and returns none if the line lacks something that `form` has.
+fn read_links<T>(
+    file: &Path,
+    form: &str,
+    make: fn(Link, Option<f64>) -> Option<T>,
+) -> Result<Vec<T>, String> {
     let text = fs::read_to_string(file).map_err(|error| format!("{}: {error}", file.display()))?;
     let mut links = Vec::new();
     for (index, line) in text.lines().enumerate() {
         if line.trim().is_empty() || line.trim_start().starts_with('#') {
             continue;
         }
-        let expected = || format!("{}: line {}: expected {form}", file.display(), index + 1);
-        links.push(parse(line).ok_or_else(expected)?);
+        let bad_line = |why: String| format!("{}: line {}: {why}", file.display(), index + 1);
+        let expected = || bad_line(format!("expected {form}"));
+        let (link, margin_db) = parse_link(line).ok_or_else(expected)?;
+        if link.k > MAX_COEFFICIENT || link.alpha > MAX_COEFFICIENT {
+            return Err(bad_line(format!(
+                "K and ALPHA can't be above {MAX_COEFFICIENT}. \
+                 Check that no number is missing, and note that a name can't have spaces"
+            )));
+        }
+        links.push(make(link, margin_db).ok_or_else(expected)?);
     }
     Ok(links)
 }
