@@ -395,3 +395,22 @@ fn no_example_link_is_misread_for_a_word_too_many_or_too_few() {
         }
     }
 }
+
+#[test]
+fn a_link_that_is_commented_out_stays_so_whatever_the_editor() {
+    let folder = one_cell("editors");
+    for (mark, ending) in [("\u{feff}", "\n"), ("", "\r")] {
+        let text = format!("{mark}#a 0 0.5 1 0.5 23 1 1{ending}b 0 0.5 1 0.5 23 1 1{ending}");
+        let links = links_file("editors", &text);
+        assert_eq!(printed(&[&folder, &links]), "b, 23 GHz\n    0.0 min    2.00 dB  (0,0) 2.00\n");
+    }
+}
+
+#[test]
+fn a_links_file_with_no_links_is_refused() {
+    for text in ["", "# name x1 y1\n", "\u{feff}", " \r\n\r"] {
+        let links = links_file("no_links", text);
+        let failure = (Some(1), format!("storm-report: there are no links in {links}\n"));
+        assert_eq!(refusals_of_both("examples/storm", &links), [failure.clone(), failure]);
+    }
+}
