@@ -414,3 +414,40 @@ fn a_links_file_with_no_links_is_refused() {
         assert_eq!(refusals_of_both("examples/storm", &links), [failure.clone(), failure]);
     }
 }
+
+/// Returns each way in which an editor might save these lines.
+fn every_form_of(lines: &[&str]) -> Vec<String> {
+    let mut forms = Vec::new();
+    for mark in ["", "\u{feff}"] {
+        for endings in [["\n"; 2], ["\r\n"; 2], ["\r"; 2], ["\r", "\r\n"]] {
+            let ended = lines.iter().zip(endings.iter().cycle());
+            let text: String = ended.flat_map(|(line, ending)| [*line, *ending]).collect();
+            forms.extend([format!("{mark}{text}"), format!("{mark}{}", text.trim_end())]);
+        }
+    }
+    forms
+}
+
+#[test]
+fn every_form_of_a_links_file_has_the_same_links_and_line_numbers() {
+    let folder = one_cell("forms");
+    let (comment, b) = ("#a 0 0.5 1 0.5 23 1 1", "b 0 0.5 1 0.5 23 1 1");
+    for text in [&[comment, b][..], &[b, comment], &["", "", b]].into_iter().flat_map(every_form_of)
+    {
+        let report = printed(&[&folder, &links_file("forms", &text)]);
+        assert_eq!(report, "b, 23 GHz\n    0.0 min    2.00 dB  (0,0) 2.00\n", "{text:?}");
+    }
+
+    for text in [[comment, b, "c"], ["", "", "c"]].iter().flat_map(|lines| every_form_of(lines)) {
+        let links = links_file("forms", &text);
+        let message =
+            format!("storm-report: {links}: line 3: expected NAME X1 Y1 X2 Y2 GHZ K ALPHA\n");
+        assert_eq!(refusal(&[&folder, &links]), (Some(1), message), "{text:?}");
+    }
+
+    let example: Vec<&str> = include_str!("../../../examples/links.txt").lines().collect();
+    for text in every_form_of(&example) {
+        let report = printed(&["--outages", "300", "examples/storm", &links_file("forms", &text)]);
+        assert_eq!(report, include_str!("outage_report.txt"), "{text:?}");
+    }
+}
