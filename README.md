@@ -22,7 +22,7 @@ The report first names any maps that are incomplete, and any that have the same 
     to-coast, 18 GHz
 
 ## The links file
-Each line is a link, as `NAME X1 Y1 X2 Y2 GHZ K ALPHA`, or else it's blank or a comment that starts with `#`. A name can't have spaces.
+Each line is a link, as `NAME X1 Y1 X2 Y2 GHZ K ALPHA`, or else it's blank or a comment that starts with `#`. A name can't have spaces. A line ends with LF, CR LF or a bare CR, though the last needs none, and a byte order mark at the start is ignored. A file with no links is an error.
 
 Real values of k and alpha are below 2, so in both reports a line is refused if either is above 3. That catches most lines whose numbers have shifted, because the name has a space or a number is missing. **It can't catch every slip.** If a number is missing and the margin is 3 dB or less, the plain report takes that margin for alpha. A wrong number that's within the limit passes too. The library itself has no such limit.
 

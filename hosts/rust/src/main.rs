@@ -80,8 +80,11 @@ fn read_links<T>(
     make: fn(Link, Option<f64>) -> Option<T>,
 ) -> Result<Vec<T>, String> {
     let text = fs::read_to_string(file).map_err(|error| format!("{}: {error}", file.display()))?;
+
+    // Some editors begin with a byte order mark, and some end lines with CR LF or a bare CR.
+    let text = text.strip_prefix('\u{feff}').unwrap_or(&text).replace("\r\n", "\n");
     let mut links = Vec::new();
-    for (index, line) in text.lines().enumerate() {
+    for (index, line) in text.split(['\n', '\r']).enumerate() {
         if line.trim().is_empty() || line.trim_start().starts_with('#') {
             continue;
         }
@@ -95,6 +98,9 @@ fn read_links<T>(
             )));
         }
         links.push(make(link, margin_db).ok_or_else(expected)?);
+    }
+    if links.is_empty() {
+        return Err(format!("there are no links in {}", file.display()));
     }
     Ok(links)
 }
