@@ -10,7 +10,7 @@ use std::sync::atomic::{AtomicBool, Ordering};
 use std::sync::Arc;
 use std::task::{Context, Wake};
 use std::{fs, process, thread};
-use stet_rainfade::stet::{block_on, Error, ErrorKind, Micros};
+use stet_rainfade::stet::{block_on, CallError, Error, ErrorKind, Micros};
 use stet_rainfade::*;
 
 /// Returns an empty folder, whose parent also belongs to this test.
@@ -194,6 +194,53 @@ fn both_analyses_reject_an_impossible_wet_loss() {
     }
     for good in [0.0, -0.0, 1.5, f64::MAX] {
         assert_eq!(rejections(good), [None; 2]);
+    }
+}
+
+/// Returns what a rejection says of the argument that broke a rule.
+fn rule_of(error: CallError) -> String {
+    assert_eq!(error.kind, ErrorKind::InvalidArgument);
+    error
+        .to_string()
+        .strip_prefix("an argument is outside what the function takes: ")
+        .unwrap()
+        .into()
+}
+
+fn rule_of_analysis<T>(call: impl Future<Output = Result<T, Error<Problem>>>) -> String {
+    match block_on(call) {
+        Err(Error::Call(error)) => rule_of(error),
+        _ => panic!("expected a rejection"),
+    }
+}
+
+fn unit_grid() -> Grid {
+    Grid { origin: Point { x: 0.0, y: 0.0 }, cell_km: 1.0, columns: 1, rows: 1 }
+}
+
+#[test]
+fn an_impossible_cell_size_is_rejected_with_the_true_range() {
+    let trace = |cell_km| {
+        let grid = Grid { cell_km, ..unit_grid() };
+        trace_path(&grid, &grid.origin, &grid.origin)
+    };
+    for bad in [0.0, 0.000_000_9, 2e6, f64::NAN] {
+        let rule = rule_of(trace(bad).unwrap_err());
+        assert_eq!(rule, "grid.cell_km: must be from a millimetre to 1,000,000 km");
+    }
+    assert!(trace(1e-6).is_ok() && trace(1e6).is_ok());
+}
+
+#[test]
+fn too_many_top_cells_are_rejected_with_the_true_range() {
+    let (folder, links) = (new_folder("top_cells"), [unit_link()]);
+    write_map(folder.join("a.rain"), 0, 1, 2.0);
+    let call = |top_cells| analyze_storm(folder.to_str().unwrap(), &links, top_cells);
+    for bad in [18_446_744_073_709_551_615, 1 << 63, 72_057_594_037_927_937] {
+        assert_eq!(rule_of_analysis(call(bad)), "top_cells: must be from 0 to 72057594037927936");
+    }
+    for good in [0, 72_057_594_037_927_936] {
+        assert_eq!(decibels(&block_on(call(good)).unwrap().series[0]), [2.0]);
     }
 }
 
