@@ -245,6 +245,46 @@ fn too_many_top_cells_are_rejected_with_the_true_range() {
 }
 
 #[test]
+fn every_rejection_has_no_numbers_but_those_of_its_true_range() {
+    let mut rules = Vec::new();
+    let (grid, zero) = (unit_grid(), Point { x: 0.0, y: 0.0 });
+    let mut trace = |grid: Grid, to: Point, range: &[&'static str]| {
+        rules.push((rule_of(trace_path(&grid, &zero, &to).unwrap_err()), range.to_vec()));
+    };
+    for x in [-2e6, f64::MAX, f64::NAN] {
+        trace(Grid { cell_km: x, ..grid }, zero, &["1,000,000"]);
+        trace(Grid { origin: Point { x, y: 0.0 }, ..grid }, zero, &["1,000,000"]);
+        trace(grid, Point { x, y: 0.0 }, &["1,000,000"]);
+    }
+    // These two also quote the value, and quote it rightly.
+    trace(Grid { columns: -7, ..grid }, zero, &["-7", "1"]);
+    trace(Grid { rows: i64::MIN, ..grid }, zero, &["-9223372036854775808", "1"]);
+
+    let mut storm = |link: Link, top_cells, range: &[&'static str]| {
+        rules.push((rule_of_analysis(analyze_storm(".", &[link], top_cells)), range.to_vec()));
+    };
+    storm(unit_link(), !0, &["0", "72057594037927936"]);
+    for bad in [-2e6, f64::INFINITY, f64::NAN] {
+        storm(link((bad, 0.0), (0.0, 0.0)), 3, &["1,000,000"]);
+        storm(Link { frequency_ghz: bad, ..unit_link() }, 3, &["0"]);
+        storm(Link { k: bad, ..unit_link() }, 3, &["0"]);
+        storm(Link { alpha: bad, ..unit_link() }, 3, &["0"]);
+        storm(Link { wet_loss_db: bad, ..unit_link() }, 3, &["0"]);
+    }
+
+    for (margin_db, hold, range) in [(-1.0, 1, vec!["0"]), (1.0, i64::MAX, vec!["1", "86,400"])] {
+        let links = [LinkMargin { link: unit_link(), margin_db }];
+        rules.push((rule_of_analysis(analyze_outages(".", &links, hold)), range));
+    }
+
+    for (rule, range) in rules {
+        let words = rule.split(' ').map(|word| word.trim_end_matches([',', ')']));
+        let is_number = |word: &&str| word.replace(',', "").parse::<f64>().is_ok();
+        assert_eq!(words.filter(is_number).collect::<Vec<_>>(), range, "{rule}");
+    }
+}
+
+#[test]
 fn calls_at_the_same_time_each_read_their_own_folder() {
     thread::scope(|scope| {
         for rate in 1..=4 {
