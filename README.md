@@ -96,7 +96,7 @@ async fn print_fades() -> Result<(), Box<dyn std::error::Error>> {
 - A reading is `Measured`, with up to `top_cells` cells, or it's a flag: `OffGrid`, `MissingCells` with those cells, or `Overflow` if the sum is too large for a float. A map's summary also counts its missing cells.
 - A measured `attenuation_db` includes the wet antennas, and `antennas_db` is how much they added. To leave them out, give the link a `wet_loss_db` of 0.
 - Maps that have the same time are all kept, so each link has several samples for that moment. `repeated_times` lists each such time once, earliest first, with the `files` of all its maps in the storm's order. Times are compared as instants, to the microsecond.
-- To list every cell, pass a large `top_cells`, such as `1 << 56`. Anything larger, like `usize::MAX`, is rejected.
+- To list every cell, pass a large `top_cells`, such as `1 << 56`. It's a `u64`, and anything larger, like `u64::MAX`, is rejected.
 - A map that's unreadable or malformed fails the whole call, with a `Problem` that names the file, and the line if it's malformed. A canceled call fails with `Canceled`, or returns the whole storm if the cancel came too late.
 - If the path comes to lead to another folder during the call, as when a `latest` link is moved, the call fails with `FolderReplaced`. Call it again.
 - `analyze_outages(folder, links, hold_seconds)` takes each link as a `LinkMargin { link, margin_db }`. It reads the folder, fails and can be canceled as `analyze_storm` does, and returns the same `maps` and `repeated_times`. It also has the `gaps` in order, and `histories`, with one for each link in the order given.

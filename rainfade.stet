@@ -16,6 +16,10 @@ import ./src/rain_map { Expected, RainMap }
 import ./src/spell { History, Observation }
 import ./src/timeline { Gap, Hold }
 
+// How many cells to list with each attenuation. This isn't a `Size`, since the Rust crate would
+// then word the rejection itself, and quote the largest numbers as negative.
+pub type TopCells = u64 where it <= 1 << 56, "must be from 0 to 72057594037927936"
+
 // A map that was read. It's flagged as incomplete if `missing_cells` isn't 0.
 pub data MapSummary { file: Text, time: Moment, grid: Grid, missing_cells: Size }
 
@@ -212,7 +216,8 @@ spec fn is_traced_on<L, T: Owned>(
 // Traces each link through each `.rain` file in `folder`, and lists up to `top_cells` cells with
 // each attenuation. Nothing outside that folder is read. It fails if any map can't be read, since
 // a gap in the series could hide the worst of the storm.
-export fn analyze_storm(folder: Str, links: [Link], top_cells: Size) waits -> Storm fails Problem {
+export fn analyze_storm(folder: Str, links: [Link], top_cells: TopCells) waits -> Storm
+    fails Problem {
   // Files are only looked at, listed and read, and only through a grant.
   claim never uses files except [
     grants.Readable.stat,
@@ -255,7 +260,7 @@ export fn analyze_storm(folder: Str, links: [Link], top_cells: Size) waits -> St
   // The folder is listed once, and every map in that list is reported.
   claim grants.Readable.list_names.calls.size <= 1
   claim if succeeds { has_every_listed_map(result.maps) }
-  claim if succeeds { result.is_true_to_files(top_cells) }
+  claim if succeeds { result.is_true_to_files(Int(top_cells)) }
 
   // It looks for a cancel before each map, and fails if it sees one. It never fails without a
   // cause.
@@ -264,7 +269,7 @@ export fn analyze_storm(folder: Str, links: [Link], top_cells: Size) waits -> St
   claim (fails :folder_replaced) == was_replaced()
   claim fails == had_cause_to_fail()
 
-  traced = trace_folder(folder, links, (link, map) => fade.reading(link, map, top_cells))
+  traced = trace_folder(folder, links, (link, map) => fade.reading(link, map, Int(top_cells)))
   maps = traced.map(map => map.summary)
   Storm {
     maps,

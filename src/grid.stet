@@ -26,8 +26,9 @@ pub fn Point.length(self) -> F64 { (@x * @x + @y * @y).sqrt() }
 
 pub fn Point.is_in_range(self) -> Bool { @x.abs() <= max_km and @y.abs() <= max_km }
 
-// A cell is at least a millimetre, which keeps it far larger than the rounding.
-pub type CellSize = F64 where 1e-6 <= it <= max_km
+// A cell is at least a millimetre, which keeps it far larger than the rounding. The upper limit is
+// `max_km`, which is written out because the Rust crate's docs give a float constant's bits.
+pub type CellSize = F64 where 1e-6 <= it <= 1e6, "must be from a millimetre to 1,000,000 km"
 pub type CellCount = Int where it >= 1
 
 // A grid of square cells. `origin` is its corner with the lowest x and y.

@@ -11,7 +11,7 @@ use std::{env, fs};
 use stet_rainfade::{analyze_outages, analyze_storm, stet};
 use stet_rainfade::{Cell, Link, LinkMargin, MapSummary, Point, Reading, RepeatedTime, Storm};
 
-const TOP_CELLS: usize = 3;
+const TOP_CELLS: u64 = 3;
 
 /// Real values of k and alpha are below 2, so one above this is some other number of the line.
 const MAX_COEFFICIENT: f64 = 3.0;
