@@ -101,10 +101,20 @@ spec fn names_shared_once(repeats: [RepeatedTime], maps: [MapSummary]) -> Bool {
     }
 }
 
-// Whether `maps` has each map that was listed in the folder exactly once, and no others.
+// Whether `maps` has each map of one listing exactly once, and no others, and lacks none that any
+// other listing had.
 spec fn has_every_listed_map(maps: [MapSummary]) -> Bool {
-  any grants.Readable.list_names(_, place) returned names {
-    place == "." and is_permutation(maps.map(map => map.file), names.filter(names_a_map))
+  has_every_listed_name(maps.map(map => map.file))
+    and any grants.Readable.list_names(_, place) returned names {
+      place == "." and is_permutation(maps.map(map => map.file), names.filter(names_a_map))
+    }
+}
+
+spec fn has_every_listed_name(files: [Text]) -> Bool {
+  every grants.Readable.list_names(_, _) returned names {
+    every name in names {
+      if names_a_map(name) { files.has(name) }
+    }
   }
 }
 
@@ -137,7 +147,7 @@ spec fn is_seen_in_files(seen: [Observation], subject: LinkMargin, maps: [MapSum
 }
 
 spec fn is_finding_of(finding: Finding, subject: LinkMargin, map: RainMap) -> Bool {
-  margin.finding(subject, map) returns _ and identical(finding, margin.finding(subject, map))
+  identical(finding, margin.finding(subject, map))
 }
 
 spec fn was_read(file: Str, contents: [u8]) -> Bool {
@@ -166,12 +176,50 @@ spec fn was_replaced() -> Bool {
   }
 }
 
+// Whether a map has been seen to go, or to have two different stamps or checksums. A map that's
+// new, and a file that isn't a map, have no part in this.
+spec fn was_changed() -> Bool { was_name_lost() or was_restamped() or was_rewritten() }
+
+spec fn was_name_lost() -> Bool {
+  not after grants.Readable.list_names(_, _) returned earlier {
+    every grants.Readable.list_names(_, _) returned later {
+      every name in earlier {
+        if names_a_map(name) { later.has(name) }
+      }
+    }
+  }
+}
+
+spec fn was_restamped() -> Bool {
+  any stamp_of(_, file) returned first {
+    any stamp_of(_, other) returned second { file == other and first != second }
+  }
+}
+
+spec fn was_rewritten() -> Bool {
+  any grants.Readable.read(_, file) returned first {
+    any grants.Readable.read(_, other) returned second {
+      file == other and xxh.xxh64(first) != xxh.xxh64(second)
+    }
+  }
+}
+
+spec fn were_read_again(files: [Text]) -> Bool {
+  after rain_map.parse(_) returned _ {
+    every file in files {
+      any grants.Readable.read(_, name) returned _ { name == file }
+    }
+  }
+}
+
 spec fn had_cause_to_fail() -> Bool {
   must_stop returned true
     or grants.Readable.stat failed _
     or grants.Readable.stat returned none
     or was_replaced()
+    or was_changed()
     or grants.Readable.list_names failed _
+    or stamp_of returned :unreadable(_)
     or grants.Readable.read failed _
     or rain_map.parse failed _
 }
@@ -230,6 +278,10 @@ export fn analyze_storm(folder: Str, links: [Link], top_cells: TopCells) waits -
   // That grant is for the caller's folder, and only its maps are opened.
   claim before grants.Readable.stat(grant, place) { is_grant_for(grant, folder) and place == "." }
   claim before grants.Readable.list_names(grant, _) { is_grant_for(grant, folder) }
+  claim before grants.Readable.open(grant, file) {
+    is_grant_for(grant, folder) and names_a_map(file)
+  }
+
   claim before grants.Readable.read(grant, file) {
     is_grant_for(grant, folder) and names_a_map(file)
   }
@@ -257,8 +309,7 @@ export fn analyze_storm(folder: Str, links: [Link], top_cells: TopCells) waits -
     names_shared_once(result.repeated_times, result.maps)
   }
 
-  // The folder is listed once, and every map in that list is reported.
-  claim grants.Readable.list_names.calls.size <= 1
+  // Every map that any listing had is reported.
   claim if succeeds { has_every_listed_map(result.maps) }
   claim if succeeds { result.is_true_to_files(Int(top_cells)) }
 
@@ -267,6 +318,7 @@ export fn analyze_storm(folder: Str, links: [Link], top_cells: TopCells) waits -
   claim before grants.Readable.read(_, _) { must_stop.calls.size > grants.Readable.read.calls.size }
   claim (fails :canceled) == (must_stop returned true)
   claim (fails :folder_replaced) == was_replaced()
+  claim if fails :maps_changed { was_changed() }
   claim fails == had_cause_to_fail()
 
   traced = trace_folder(folder, links, (link, map) => fade.reading(link, map, Int(top_cells)))
@@ -300,6 +352,10 @@ export fn analyze_outages(folder: Str, links: [LinkMargin], hold_seconds: Hold) 
     is_grant_for(grant, folder) and grants.Readable.stat returned some(_)
   }
 
+  claim before grants.Readable.open(grant, file) {
+    is_grant_for(grant, folder) and names_a_map(file)
+  }
+
   claim before grants.Readable.read(grant, file) {
     is_grant_for(grant, folder)
       and names_a_map(file)
@@ -313,9 +369,9 @@ export fn analyze_outages(folder: Str, links: [LinkMargin], hold_seconds: Hold) 
       and after grants.Readable.read(_, _) returned _ { grants.Readable.stat returned some(_) }
   }
 
-  claim grants.Readable.list_names.calls.size <= 1
   claim (fails :canceled) == (must_stop returned true)
   claim (fails :folder_replaced) == was_replaced()
+  claim if fails :maps_changed { was_changed() }
   claim fails == had_cause_to_fail()
   claim if succeeds {
     are_in_time_order(result.maps) and has_every_listed_map(result.maps)
@@ -411,9 +467,30 @@ fn trace_folder<L, T: Owned>(
 ) -> List<TracedMap<T>> fails Problem {
   claim (fails :canceled) == (must_stop returned true)
   claim (fails :folder_replaced) == was_replaced()
+  claim if fails :maps_changed { was_changed() }
   claim fails == had_cause_to_fail()
   claim if succeeds { are_in_time_order(result.map(map => map.summary)) }
   claim if succeeds { has_every_listed_map(result.map(map => map.summary)) }
+  claim if succeeds {
+    every map in result {
+      map.summary.time.ms() < 1 << 48 and map.results.size == links.size
+    }
+  }
+
+  // No change is seen unless it's looked for. So each map is stamped before it's read and again
+  // before it's parsed, and it's read once more after the last map has been parsed.
+  claim before grants.Readable.list_names(_, _) { grants.Readable.read never called }
+  claim before grants.Readable.read(_, file) {
+    any stamp_of(_, stamped) returned _ { stamped == file }
+  }
+
+  claim before rain_map.parse(_) {
+    after grants.Readable.read(_, file) returned _ {
+      any stamp_of(_, stamped) returned _ { stamped == file }
+    }
+  }
+
+  claim if succeeds { were_read_again(result.map(map => map.summary.file)) }
   claim if succeeds {
     every each in result {
       any rain_map.parse(contents) returned map {
@@ -425,11 +502,31 @@ fn trace_folder<L, T: Owned>(
   folder = Folder { path, granted: look_up(path) }
   listed = folder.list_maps()
 
-  var traced = List<TracedMap<T>>(), checksums = List<u64>()
+  var traced = List<TracedMap<T>>(), checksums = Map<Text, u64>()
   for i, each in listed {
-    contents = folder.read_map(each)
+    invariant traced.map(map => map.summary.file) == listed[..i].map(map => map.file)
+    invariant every done in traced {
+      any rain_map.parse(contents) returned map {
+        was_read(done.summary.file, contents) and is_traced_on(done, map, links, trace_link)
+      }
+    }
+
+    invariant every done in traced {
+      done.summary.time.ms() < 1 << 48 and done.results.size == links.size
+    }
+
+    invariant must_stop.calls.size >= grants.Readable.read.calls.size
+    invariant grants.Readable.stat.calls.size > grants.Readable.read.calls.size
+    invariant folder.is_only_one_seen() and are_all_checksums(checksums)
+    invariant not was_restamped()
+    invariant every stamp_of(_, file) returned stamp {
+      if stamp is :unreadable(_) {
+        any j in i..listed.size { listed[j].file == file }
+      }
+    }
+
+    contents = folder.read_map(each, edit checksums)
     folder.check_stamp(each)
-    checksums.push(xxh.xxh64(contents))
     map = rain_map.parse(contents) catch e { fail Problem.bad_map(each.file, e.line, e.expected) }
     traced.push(trace_map(each.file, map, links, trace_link))
   }
@@ -437,7 +534,12 @@ fn trace_folder<L, T: Owned>(
   // If every file still holds what it did, they all held it at one moment, which is now. Stamps
   // can't show that, since a new map may have the old one's.
   for i, each in listed {
-    if xxh.xxh64(folder.read_map(each)) != checksums[i] { folder.fail_as_changed() }
+    invariant must_stop.calls.size >= grants.Readable.read.calls.size
+    invariant grants.Readable.stat.calls.size > grants.Readable.read.calls.size
+    invariant folder.is_only_one_seen() and are_all_checksums(checksums)
+    invariant were_read_again(listed[..i].map(map => map.file))
+
+    _ = folder.read_map(each, edit checksums)
   }
 
   _ = folder.check_identity()
@@ -452,6 +554,33 @@ type Stamp = found(io.Stat) | missing | unreadable(FsError)
 
 data ListedMap { file: Text, stamp: Stamp }
 
+spec fn Folder.is_only_one_seen(self) -> Bool {
+  every grants.Readable.stat(_, _) returned found {
+    found is some(stat) and (stat.device, stat.inode) == (@granted.device, @granted.inode)
+  }
+}
+
+// Whether the checksums are those of the reads so far, and every read had its file's.
+spec fn are_all_checksums(checksums: Map<Text, u64>) -> Bool {
+  (every grants.Readable.read(_, file) returned bytes { checksums.get(file) == xxh.xxh64(bytes) })
+    and every file, _ in checksums {
+      any grants.Readable.read(_, name) returned _ { name == file }
+    }
+}
+
+spec fn are_all_stamps(stamps: Map<Text, Stamp>) -> Bool {
+  (every stamp_of(_, file) returned stamp { stamps.get(file) == stamp })
+    and every file, _ in stamps {
+      any stamp_of(_, name) returned _ { name == file }
+    }
+}
+
+spec fn is_a_listing(files: [Text]) -> Bool {
+  any grants.Readable.list_names(_, place) returned names {
+    place == "." and files == names.filter(names_a_map)
+  }
+}
+
 // A folder that's changing all the time is listed this often. Each listing has about an even chance
 // of seeing a map that's renamed without a pause.
 const most_listings = 30
@@ -463,14 +592,53 @@ const most_listings = 30
 // nothing has changed since the stamps were taken. It can't insist on that, since adding a file
 // mustn't fail a call.
 fn Folder.list_maps(self) -> List<ListedMap> fails Problem {
+  claim (fails :canceled) == (must_stop returned true)
+  claim (fails :folder_replaced) == not every grants.Readable.stat(_, _) returned found {
+    if found is some(stat) {
+      (stat.device, stat.inode) == (@granted.device, @granted.inode)
+    }
+  }
+
+  claim if fails :maps_changed { was_name_lost() }
+  claim fails
+    == (must_stop returned true
+      or grants.Readable.stat failed _
+      or not @is_only_one_seen()
+      or grants.Readable.list_names failed _
+      or was_name_lost())
+  claim not was_restamped()
+  claim if succeeds { is_a_listing(result.map(map => map.file)) }
+  claim if succeeds { has_every_listed_name(result.map(map => map.file)) }
+  claim if succeeds {
+    every map in result {
+      any stamp_of(_, file) returned stamp { file == map.file and stamp == map.stamp }
+    }
+  }
+
+  claim if succeeds {
+    every stamp_of(_, file) returned _ {
+      any map in result { map.file == file }
+    }
+  }
+
   var files = List<Text>(), stamps = Map<Text, Stamp>()
-  for _ in 0..most_listings {
+  for round in 0..most_listings {
+    invariant @is_only_one_seen() and are_all_stamps(stamps) and not was_name_lost()
+    invariant has_every_listed_name(files)
+    invariant if round == 0 { files.is_empty() } else { is_a_listing(files) }
+    invariant every file in files { stamps.has(file) }
+    invariant every file, _ in stamps { files.has(file) }
+
     before = @check_identity()
     earlier = replace(edit files, map_names(@path))
     if not Set.of(files).has_all(Set.of(earlier)) { @fail_as_changed() }
     if files == earlier and @check_identity() == before { break }
 
-    for file in files {
+    for i, file in files {
+      invariant are_all_stamps(stamps)
+      invariant every done in files[..i] { stamps.has(done) }
+      invariant every name, _ in stamps { files.has(name) }
+
       if must_stop() { fail Problem.canceled }
       if not stamps.has(file) { stamps[file] = stamp_of(@path, file) }
     }
@@ -479,15 +647,20 @@ fn Folder.list_maps(self) -> List<ListedMap> fails Problem {
   files.map(file => ListedMap { file, stamp: stamps[file] })
 }
 
-fn Folder.read_map(self, map: ListedMap) -> List<u8> fails Problem {
+// Returns what the map's file holds, so long as that's what it held at any earlier read.
+fn Folder.read_map(self, map: ListedMap, edit checksums: Map<Text, u64>) -> List<u8> fails Problem {
   claim if succeeds { was_read(map.file, result) }
 
   if must_stop() { fail Problem.canceled }
   _ = @check_identity()
-  grant_for(@path).read(map.file) catch e {
+  contents = grant_for(@path).read(map.file) catch e {
     @check_stamp(map)
     fail unless_canceled(:unreadable_map(map.file, e.reason))
   }
+
+  checksum = xxh.xxh64(contents)
+  if checksums.get_or_insert(map.file, checksum) != checksum { @fail_as_changed() }
+  contents
 }
 
 // Fails unless the map's name leads to the file that was listed, and that hasn't been written
