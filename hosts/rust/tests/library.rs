@@ -3,7 +3,7 @@
 use std::ffi::OsStr;
 use std::future::Future;
 use std::os::unix::ffi::OsStrExt;
-use std::os::unix::fs::symlink;
+use std::os::unix::fs::{symlink, PermissionsExt};
 use std::path::{Path, PathBuf};
 use std::pin::Pin;
 use std::sync::atomic::{AtomicBool, Ordering};
@@ -97,6 +97,17 @@ fn symbolic_links_to_the_folder_and_within_it_are_followed() {
 
     let storm = analyze(&folder.with_file_name("latest"), &[unit_link()]).unwrap();
     assert_eq!(decibels(&storm.series[0]), [7.0]);
+}
+
+#[test]
+fn of_several_bad_maps_the_first_by_name_is_reported() {
+    let folder = new_folder("several_bad");
+    symlink("nowhere", folder.join("b.rain")).unwrap();
+    symlink("c.rain", folder.join("c.rain")).unwrap();
+    assert_eq!(unreadable(&folder), ("b.rain".into(), SystemFsError::Missing));
+
+    fs::write(folder.join("a.rain"), "").unwrap();
+    assert!(matches!(analyze(&folder, &[]), Err(Error::Failed(Problem::BadMap { .. }))));
 }
 
 #[test]
@@ -393,6 +404,16 @@ fn a_map_that_is_renamed_is_not_left_out_even_if_it_was_behind_a_link() {
         });
         assert!(losses.iter().all(|all| all.get(5) == Some(&50.0)), "{losses:?}");
     }
+}
+
+#[test]
+fn a_new_hard_link_or_mode_is_no_change_to_a_map() {
+    let folder = slow_folder("backed_up", 1.0);
+    let losses = losses_during(&folder, || {
+        fs::hard_link(folder.join("4.rain"), folder.join("4.backup")).unwrap();
+        fs::set_permissions(folder.join("3.rain"), fs::Permissions::from_mode(0o400)).unwrap();
+    });
+    assert_eq!(losses, Some(vec![1.0; 5]));
 }
 
 /// Calls the library again and again while another thread keeps calling `change`. The folder has
