@@ -1,7 +1,7 @@
 # Notes
 
 ## Open questions about the spec
-None.
+- `analyze_storm`'s `top_cells` is a `u64` in Rust, since the crate quotes a `usize` of 2^63 or more as negative when it rejects one. A caller that has a `usize` needs `as u64`. Is that acceptable?
 
 ## Rules that must always hold
 1. A link's cells are listed in order along its path. Each appears once, and shares an edge or a corner with the one before it.
@@ -37,7 +37,7 @@ None.
 - A grid's lines aren't rounded, whatever its origin and cell size. A size is taken as it's written, so three cells of 0.333333 km end a millimetre short of 1 km.
 - The top cells are listed for each sample, largest first. Ties are in the order of the path, and cells that added nothing are left out.
 - The maps are the files directly in the folder whose names end in `.rain`, in either case, and don't start with a dot. A folder with none gives empty series.
-- Time order comes from the headers, and not from the names. Maps with the same time are all kept, in the order of their names. Files are opened in the order of their names, so of several bad maps, the first by name is the one reported.
+- Time order comes from the headers, and not from the names. Maps with the same time are all kept, in the order of their names. Files are read in the order of their names, so of several bad maps, the first by name is the one reported.
 - A storm lists each time that two or more of its maps have, once, earliest first, with the names of all those maps in the storm's order. Their grids and rates don't matter.
 - Times are the same when they're the same instant, however they're written. A time is kept to the microsecond, and finer digits are dropped. A leap second counts as the second after it.
 - A map may have CR LF line endings, extra spaces or tabs, and blank lines at its end.
@@ -50,6 +50,7 @@ None.
 - A link that crosses missing cells is down if its other cells, with the antennas that they wet, add up to a finite figure above its margin, and otherwise unknown. An antenna whose own stretch is in a missing cell adds nothing. A link is also unknown off the grid, on an overflow and in a gap.
 - Where maps share a time, those on which a link is unknown are passed over. If the rest disagree, or none is left, it's unknown.
 - A down spell's peak is the highest attenuation that was measured on its maps, at the earliest time if several tie. It's partial if at least one of its maps had the link down without a number. A map that was passed over doesn't make it partial.
+- A line of the caller's links file whose k or alpha is above 3 gets that error even if it also lacks its margin. Only a byte order mark at the very start is ignored.
 - The caller's plain report ignores a link's ninth number, even one that couldn't be a margin.
 - A line of the caller's links file may end with a word such as `wet=1.5`, after any margin, and otherwise its wet loss is 0. That word is a bad line if it has no number or isn't last. Both reports refuse a number that can't be a wet loss.
 - In the plain report, a sample ends with what its antennas added if that's more than 0 before rounding, so it can show `wet 0.00`.

@@ -45,7 +45,9 @@ That prints:
 - The period runs from the first map's time to the last one's plus the hold. Each part of it that no map stands for is a gap, and gets a line, `no map from START to END`, before the links.
 - A link is down while its attenuation is more than its margin, and otherwise up. If it crosses missing cells, it's down if its other cells, with the antennas that they wet, take it above its margin, and otherwise unknown. It's also unknown off the grid, on an overflow and in a gap.
 - Where maps share a time, those on which the link is unknown are passed over. If the rest disagree, or none is left, it's unknown.
+- **Tiles of one scan need the same time.** A tile that's even a second later ends the others' hold, and a link that it doesn't cover is then unknown.
 - Up spells aren't printed. A down spell has the highest attenuation that was measured in it. That's followed by `or more` if the link was down without a number on one of its maps, and it's `peak not known` if that was so on all of them.
+- Of maps that tie for a peak, the earliest is given. **Two figures tie only if they're equal as worked out,** so rounding can part two that are equal on paper. That goes for top cells too, whose ties are in the order of the path.
 - Times are in UTC, with six decimals if they have a fraction of a second.
 
 ## Wet antennas
@@ -98,16 +100,16 @@ async fn print_fades() -> Result<(), Box<dyn std::error::Error>> {
 - Maps that have the same time are all kept, so each link has several samples for that moment. `repeated_times` lists each such time once, earliest first, with the `files` of all its maps in the storm's order. Times are compared as instants, to the microsecond.
 - To list every cell, pass a large `top_cells`, such as `1 << 56`. It's a `u64`, and anything larger, like `u64::MAX`, is rejected.
 - A map that's unreadable or malformed fails the whole call, with a `Problem` that names the file, and the line if it's malformed. A canceled call fails with `Canceled`, or returns the whole storm if the cancel came too late.
-- If the path comes to lead to another folder during the call, as when a `latest` link is moved, the call fails with `FolderReplaced`. Call it again.
+- If maps are renamed, removed, replaced or rewritten during the call, it may fail with `MapsChanged`. If the path comes to lead to another folder, as when a `latest` link is moved, it fails with `FolderReplaced`. After either, call it again.
 - `analyze_outages(folder, links, hold_seconds)` takes each link as a `LinkMargin { link, margin_db }`. It reads the folder, fails and can be canceled as `analyze_storm` does, and returns the same `maps` and `repeated_times`. It also has the `gaps` in order, and `histories`, with one for each link in the order given.
 - A `History` has the link's total time `down`, `up` and `unknown`, and its `spells` in time order. A `Spell` has a `state`, and lasts from its `start` until just before its `end`. Only a down spell can have a `peak`, or be marked `is_partial`. A folder with no maps gives no gaps, no spells and totals of zero.
 - `trace_path(grid, from, to)` returns the cells of one path and its length in each, without reading any file.
 - Places are in kilometres, on the same plane as the maps' origins. They're rounded to about a micrometre for tracing, and have to be within 1,000,000 km of zero. A path that crosses a grid line within 2 micrometres of a corner goes through that corner, so rounding doesn't make it miss. A link's frequency, `k`, `alpha` and margin have to be finite and more than 0, its wet loss finite and 0 or more, and a hold from 1 to 86,400. A call that breaks those rules is rejected.
 
-One map is in memory at a time, along with all the results. A day of 288 maps of 900 by 900 cells, with 4,000 links, took the example caller 10 seconds and 600 MB. The outages of such a day took about as long, and 100 MB.
+One map is in memory at a time, along with all the results, so **memory grows with links times maps.** A day of 288 maps of 900 by 900 cells, with 4,000 links, took the example caller 10 seconds and 600 MB. The outages of such a day took about as long, and 100 MB. Three weeks of such maps took `analyze_storm` 13 GB, so split a long period into several calls.
 
 ## The map format
-A map is a text file whose name ends in `.rain`.
+A map is a text file whose name ends in `.rain`. **Compressed maps, such as `1205.rain.gz`, are passed over** with no warning, like any other file.
 
     rain-map 1
     origin_km 0 0
@@ -123,7 +125,16 @@ A map is a text file whose name ends in `.rain`.
 - A rain rate is from 0 to 3,000 mm/h, both included. A map with any other number in any cell is malformed, so a radar's own mark for no data, such as -999 or 65535, is refused. No limit can tell a lower mark, such as 255 or 999, from real rain, so such marks have to be written as `NA`.
 - The file ends with a line break, which shows that its last number wasn't cut off.
 
-One bad map fails the whole storm, even one that's only half written. So to add a map to a folder that's in use, write it under a name that starts with a dot, such as `.1210.rain`, and then rename it.
+## Changing a folder that's in use
+One bad map fails the whole storm, even one that's only half written. So to add a map, write it under a name that starts with a dot, such as `.1210.rain`, and then rename it. Adding a map under a new name in that way never fails a call, though the call may not include it. Nor does a change to a file that isn't a map.
+
+If maps are renamed, removed, replaced or rewritten during a call, it gives the whole answer from before the change or from after it, or else it fails. Unless a map or the folder couldn't be read, the failure says that the folder or its maps changed. To notice that, a call lists the folder until it has held still, notes each map's identity, size and modification time, and at the end reads every map a second time to compare checksums. That adds a few percent for maps of 900 by 900 cells, or more if they have to come from a slow disk twice.
+
+Some changes can't be noticed:
+- **One that was already under way when the call first looked.** A folder that's being filled looks like one that's having maps added. If a writer stays paused with half of the maps replaced, or one half written, that's what the folder holds.
+- **One that's undone in step with the call,** such as a `latest` link that flips to and fro so that each map is the same every time it's looked at.
+- **A map that all the listings miss.** A listing can miss a map that's renamed meanwhile. A folder that never holds still is listed 30 times, so a map is lost only if it's renamed during every one, and missed each time. A folder counts as still if two listings agree and its modification time stays the same. So on a disk with coarse or cached times, such as FAT or a network share, two misses can be enough.
+- **A map that's rewritten before its first read, with the same size and modification time.** The call has the new contents, which is an answer from after the change, but it may lack a copy of the old ones that was saved under a new name.
 
 ## What's proved, and what's tested
 The proofs are about calls that return, and they don't rule out running out of memory.
@@ -148,12 +159,13 @@ The proofs are about calls that return, and they don't rule out running out of m
 - A map is only accepted if each of its rates is from 0 to 3,000 mm/h, and no attenuation is worked out from any other rate.
 
 **Proved of a storm:**
-- The folder is listed once, and each map in that list is reported exactly once, in time order, or else the call fails. A map that's added after the listing isn't seen.
+- Each map that any listing of the folder had is reported exactly once, in time order, or else the call fails. A map that's added after the last listing isn't seen. That the listings between them miss no renamed map is only tested.
 - Each link has one sample for each map. It has that map's time, and the link's reading on what was read from that map's file.
 - Each time that two or more maps have is listed once, earliest first, with the files of all those maps in the storm's order. No other time is listed, and no map is named twice unless the folder lists its name twice.
-- The call looks for a cancel before each map, and fails as `Canceled` exactly when it sees one. Otherwise it fails exactly when the folder can't be found or listed, or is seen to be replaced, or a map can't be read or parsed.
+- The call looks for a cancel before each map, and fails as `Canceled` exactly when it sees one. Otherwise it fails exactly when the folder can't be found or listed, or is seen to be replaced, or a map is seen to change, or can't be read or parsed.
 - It only opens maps, and only through a grant, which is a permission to read just the caller's folder.
-- A series should never mix the maps of two folders, but **only part of that is proved.** The call checks the folder's device and inode numbers, once for each map and again at the end, and fails if they've changed. That misses a folder that's deleted and made again with the same numbers, as is common on ext4 (see REVIEWS.md), one that's swapped out and back between two checks, and maps that are rewritten in the same folder. Each of those can mix old maps with new ones, with no warning.
+- A map is seen to change if a listing lacks it after an earlier one had it, or if two looks at it differ, or if two reads of it have different checksums. A new name is none of those. The call only fails as `MapsChanged` if it has seen such a change.
+- Each map is looked at before it's first read and again before it's parsed, and it's read once more after the last map has been parsed. The folder's device and inode numbers are checked for each read and at the end. That these checks leave the answer of a single moment is only tested.
 
 **Proved of outages:**
 - All that's proved of a storm's folder, maps, repeated times, cancels and failures holds here too.
@@ -164,7 +176,7 @@ The proofs are about calls that return, and they don't rule out running out of m
 - At every microsecond of the period, a link is up exactly when a map that stands then shows it up and none shows it down, and likewise for down. Those maps are what was read from the files.
 - A down spell's peak is the highest attenuation that was measured on the maps whose times are in it, with the earliest time that has it. It has none exactly when none was measured, and it's partial exactly when one of those maps had the link down without a number. No other spell has a peak or is partial.
 
-**Checked by the compiler:** the library only looks at, lists and reads files, and only through a grant.
+**Checked by the compiler:** the library only looks at, lists, opens and reads files, and only through a grant.
 
 **Checked at run time:** the grant refuses a file outside the folder, even by way of a symbolic link. That's tested on a real disk too. Indexes and integer sums that aren't proved safe are checked as they run, and a bad one would abort the call.
 
@@ -175,6 +187,7 @@ The proofs are about calls that return, and they don't rule out running out of m
 - The order of top cells that tie, and of maps that have the same time.
 - Reading a map's header, counting its missing cells, and which files are accepted or refused, including those that are cut off.
 - That every rate from 0 to 3,000 mm/h is accepted, and that two ways of writing one instant give the same time.
+- That a call which meets changes gives a whole answer or says that something changed, and that adding files fails none. The tests draw changes at any listing or read of a fake disk, and make some from another thread on a real one. A look at a map is its identity, size and modification time, and that's only tested too.
 - That a real cancel is seen, and which file, line and reason a failure names.
-- That a bad hold, margin or wet loss is rejected.
-- The Rust caller, including how it writes times.
+- That a bad argument is rejected, with its true range.
+- The Rust caller, including how it reads the links file and writes times.
