@@ -1,6 +1,10 @@
 //! Calls the library on a real disk, for what the fake one can't show.
 
+mod common;
+
+use common::{map_text, new_folder};
 use std::ffi::OsStr;
+use std::fmt::Debug;
 use std::future::Future;
 use std::os::unix::ffi::OsStrExt;
 use std::os::unix::fs::{symlink, PermissionsExt};
@@ -13,25 +17,11 @@ use std::{fs, process, thread};
 use stet_rainfade::stet::{block_on, CallError, Error, ErrorKind, Micros};
 use stet_rainfade::*;
 
-/// Returns an empty folder, whose parent also belongs to this test.
-fn new_folder(test: &str) -> PathBuf {
-    let parent = Path::new(env!("CARGO_TARGET_TMPDIR")).join(test);
-    if parent.exists() {
-        fs::remove_dir_all(&parent).unwrap();
-    }
-    fs::create_dir_all(parent.join("maps")).unwrap();
-    parent.join("maps")
-}
-
-/// Writes a square map of even rain, with cells of 1 km.
+/// Writes a square map of even rain, whose time is so many minutes into the day.
 fn write_map(file: PathBuf, minute: usize, side: usize, rate: f64) {
-    let header = format!(
-        "rain-map 1\norigin_km 0 0\ncell_km 1\ndimensions {side} {side}\n\
-         time 2027-01-07T{:02}:{:02}:00Z\n",
-        minute / 60,
-        minute % 60
-    );
-    fs::write(file, header + &(format!("{rate} ").repeat(side) + "\n").repeat(side)).unwrap();
+    let time = format!("2027-01-07T{:02}:{:02}:00Z", minute / 60, minute % 60);
+    let row = format!("{rate} ").repeat(side);
+    fs::write(file, map_text(&time, "0 0", &vec![row.as_str(); side])).unwrap();
 }
 
 fn link(from: (f64, f64), to: (f64, f64)) -> Link {
@@ -55,6 +45,15 @@ fn analyze(folder: &Path, links: &[Link]) -> Result<Storm, Error<Problem>> {
     block_on(analyze_storm(folder.to_str().unwrap(), links, 3))
 }
 
+fn outages(
+    folder: &Path,
+    link: Link,
+    margin_db: f64,
+    hold: i64,
+) -> Result<Outages, Error<Problem>> {
+    block_on(analyze_outages(folder.to_str().unwrap(), &[LinkMargin { link, margin_db }], hold))
+}
+
 fn decibels(series: &Series) -> Vec<f64> {
     let total = |sample: &Sample| match &sample.reading {
         Reading::Measured(fade) => fade.attenuation_db,
@@ -62,6 +61,8 @@ fn decibels(series: &Series) -> Vec<f64> {
     };
     series.samples.iter().map(total).collect()
 }
+
+// Which files are read.
 
 fn unreadable(folder: &Path) -> (String, SystemFsError) {
     match analyze(folder, &[unit_link()]) {
@@ -81,7 +82,7 @@ fn a_symbolic_link_cannot_lead_out_of_the_folder() {
         symlink(target, folder.join("a.rain")).unwrap();
         assert_eq!(unreadable(&folder), ("a.rain".into(), SystemFsError::Denied));
         assert!(matches!(
-            outages(&folder, 10.0, 300),
+            outages(&folder, unit_link(), 10.0, 300),
             Err(Error::Failed(Problem::UnreadableMap { reason: SystemFsError::Denied, .. }))
         ));
         fs::remove_file(folder.join("a.rain")).unwrap();
@@ -137,76 +138,7 @@ fn maps_whose_names_are_not_utf8_are_told_apart_among_the_repeated_times() {
     assert_eq!(storm.repeated_times, [RepeatedTime { time: storm.maps[0].time, files }]);
 }
 
-#[test]
-fn an_impossible_link_is_rejected() {
-    let folder = new_folder("rejected");
-    for bad in [
-        link((f64::NAN, 0.0), (1.0, 1.0)),
-        link((0.0, 0.0), (1.0, 2.0 * MAX_KM)),
-        Link { frequency_ghz: 0.0, ..unit_link() },
-        Link { k: -1.0, ..unit_link() },
-        Link { alpha: f64::INFINITY, ..unit_link() },
-    ] {
-        match analyze(&folder, &[unit_link(), bad]) {
-            Err(Error::Call(error)) => assert_eq!(error.kind, ErrorKind::InvalidArgument),
-            other => panic!("expected a rejection, and got {other:?}"),
-        }
-    }
-}
-
-#[test]
-fn the_library_has_no_limit_of_3_on_a_coefficient() {
-    let folder = new_folder("large_k");
-    write_map(folder.join("a.rain"), 0, 1, 2.0);
-    let storm = analyze(&folder, &[Link { k: 23.0, ..unit_link() }]).unwrap();
-    assert_eq!(decibels(&storm.series[0]), [46.0]);
-}
-
-fn outages(folder: &Path, margin_db: f64, hold_seconds: i64) -> Result<Outages, Error<Problem>> {
-    let links = [LinkMargin { link: unit_link(), margin_db }];
-    block_on(analyze_outages(folder.to_str().unwrap(), &links, hold_seconds))
-}
-
-#[test]
-fn an_impossible_hold_or_margin_is_rejected() {
-    let folder = new_folder("rejected_outages");
-    write_map(folder.join("a.rain"), 0, 1, 12.0);
-    let bad_margins = [0.0, -3.0, f64::INFINITY, f64::NAN].map(|margin_db| (margin_db, 300));
-    for (margin_db, hold_seconds) in [(10.0, 0), (10.0, 86_401)].into_iter().chain(bad_margins) {
-        match outages(&folder, margin_db, hold_seconds) {
-            Err(Error::Call(error)) => assert_eq!(error.kind, ErrorKind::InvalidArgument),
-            other => panic!("expected a rejection, and got {other:?}"),
-        }
-    }
-
-    for hold_seconds in [1, 86_400] {
-        let history = &outages(&folder, 10.0, hold_seconds).unwrap().histories[0];
-        assert_eq!(history.down, Micros::from_secs(hold_seconds));
-    }
-}
-
-#[test]
-fn both_analyses_reject_an_impossible_wet_loss() {
-    let folder = new_folder("rejected_wet_loss");
-    write_map(folder.join("a.rain"), 0, 1, 12.0);
-    let rejections = |wet_loss_db| {
-        let link = Link { wet_loss_db, ..unit_link() };
-        let storm = analyze(&folder, &[link.clone()]);
-        let links = [LinkMargin { link, margin_db: 10.0 }];
-        let outages = block_on(analyze_outages(folder.to_str().unwrap(), &links, 300));
-        [storm.err(), outages.err()].map(|error| match error? {
-            Error::Call(error) => Some(error.kind),
-            other => panic!("expected a rejection, and got {other:?}"),
-        })
-    };
-
-    for bad in [-1.0, -f64::MIN_POSITIVE, f64::INFINITY, f64::NAN] {
-        assert_eq!(rejections(bad), [Some(ErrorKind::InvalidArgument); 2]);
-    }
-    for good in [0.0, -0.0, 1.5, f64::MAX] {
-        assert_eq!(rejections(good), [None; 2]);
-    }
-}
+// Arguments that are rejected.
 
 /// Returns what a rejection says of the argument that broke a rule.
 fn rule_of(error: CallError) -> String {
@@ -218,15 +150,71 @@ fn rule_of(error: CallError) -> String {
         .into()
 }
 
-fn rule_of_analysis<T>(call: impl Future<Output = Result<T, Error<Problem>>>) -> String {
-    match block_on(call) {
+/// Returns the same of an analysis, which has to have been rejected.
+fn broken_rule(outcome: Result<impl Debug, Error<Problem>>) -> String {
+    match outcome {
         Err(Error::Call(error)) => rule_of(error),
-        _ => panic!("expected a rejection"),
+        other => panic!("expected a rejection, and got {other:?}"),
     }
 }
 
 fn unit_grid() -> Grid {
     Grid { origin: Point { x: 0.0, y: 0.0 }, cell_km: 1.0, columns: 1, rows: 1 }
+}
+
+#[test]
+fn an_impossible_link_is_rejected() {
+    let folder = new_folder("rejected");
+    for bad in [
+        link((f64::NAN, 0.0), (1.0, 1.0)),
+        link((0.0, 0.0), (1.0, 2.0 * MAX_KM)),
+        Link { frequency_ghz: 0.0, ..unit_link() },
+        Link { k: -1.0, ..unit_link() },
+        Link { alpha: f64::INFINITY, ..unit_link() },
+    ] {
+        assert!(broken_rule(analyze(&folder, &[unit_link(), bad])).starts_with("links[1]"));
+    }
+}
+
+#[test]
+fn the_library_has_no_limit_of_3_on_a_coefficient() {
+    let folder = new_folder("large_k");
+    write_map(folder.join("a.rain"), 0, 1, 2.0);
+    let storm = analyze(&folder, &[Link { k: 23.0, ..unit_link() }]).unwrap();
+    assert_eq!(decibels(&storm.series[0]), [46.0]);
+}
+
+#[test]
+fn an_impossible_hold_or_margin_is_rejected() {
+    let folder = new_folder("rejected_outages");
+    write_map(folder.join("a.rain"), 0, 1, 12.0);
+    let bad_margins = [0.0, -3.0, f64::INFINITY, f64::NAN].map(|margin_db| (margin_db, 300));
+    for (margin_db, hold_seconds) in [(10.0, 0), (10.0, 86_401)].into_iter().chain(bad_margins) {
+        let argument = if hold_seconds == 300 { "links[0].margin_db" } else { "hold_seconds" };
+        let rule = broken_rule(outages(&folder, unit_link(), margin_db, hold_seconds));
+        assert!(rule.starts_with(argument), "{rule}");
+    }
+
+    for hold_seconds in [1, 86_400] {
+        let history = &outages(&folder, unit_link(), 10.0, hold_seconds).unwrap().histories[0];
+        assert_eq!(history.down, Micros::from_secs(hold_seconds));
+    }
+}
+
+#[test]
+fn both_analyses_reject_an_impossible_wet_loss() {
+    let folder = new_folder("rejected_wet_loss");
+    write_map(folder.join("a.rain"), 0, 1, 12.0);
+    let with_loss = |wet_loss_db| Link { wet_loss_db, ..unit_link() };
+
+    for bad in [-1.0, -f64::MIN_POSITIVE, f64::INFINITY, f64::NAN] {
+        assert!(broken_rule(analyze(&folder, &[with_loss(bad)])).contains("wet_loss_db"));
+        assert!(broken_rule(outages(&folder, with_loss(bad), 10.0, 300)).contains("wet_loss_db"));
+    }
+    for good in [0.0, -0.0, 1.5, f64::MAX] {
+        assert!(analyze(&folder, &[with_loss(good)]).is_ok());
+        assert!(outages(&folder, with_loss(good), 10.0, 300).is_ok());
+    }
 }
 
 #[test]
@@ -246,12 +234,12 @@ fn an_impossible_cell_size_is_rejected_with_the_true_range() {
 fn too_many_top_cells_are_rejected_with_the_true_range() {
     let (folder, links) = (new_folder("top_cells"), [unit_link()]);
     write_map(folder.join("a.rain"), 0, 1, 2.0);
-    let call = |top_cells| analyze_storm(folder.to_str().unwrap(), &links, top_cells);
+    let call = |top_cells| block_on(analyze_storm(folder.to_str().unwrap(), &links, top_cells));
     for bad in [18_446_744_073_709_551_615, 1 << 63, 72_057_594_037_927_937] {
-        assert_eq!(rule_of_analysis(call(bad)), "top_cells: must be from 0 to 72057594037927936");
+        assert_eq!(broken_rule(call(bad)), "top_cells: must be from 0 to 72057594037927936");
     }
     for good in [0, 72_057_594_037_927_936] {
-        assert_eq!(decibels(&block_on(call(good)).unwrap().series[0]), [2.0]);
+        assert_eq!(decibels(&call(good).unwrap().series[0]), [2.0]);
     }
 }
 
@@ -272,7 +260,8 @@ fn every_rejection_has_no_numbers_but_those_of_its_true_range() {
     trace(Grid { rows: i64::MIN, ..grid }, zero, &["-9223372036854775808", "1"]);
 
     let mut storm = |link: Link, top_cells, range: &[&'static str]| {
-        rules.push((rule_of_analysis(analyze_storm(".", &[link], top_cells)), range.to_vec()));
+        let outcome = block_on(analyze_storm(".", &[link], top_cells));
+        rules.push((broken_rule(outcome), range.to_vec()));
     };
     storm(unit_link(), !0, &["0", "72057594037927936"]);
     for bad in [-2e6, f64::INFINITY, f64::NAN] {
@@ -284,8 +273,7 @@ fn every_rejection_has_no_numbers_but_those_of_its_true_range() {
     }
 
     for (margin_db, hold, range) in [(-1.0, 1, vec!["0"]), (1.0, i64::MAX, vec!["1", "86,400"])] {
-        let links = [LinkMargin { link: unit_link(), margin_db }];
-        rules.push((rule_of_analysis(analyze_outages(".", &links, hold)), range));
+        rules.push((broken_rule(outages(Path::new("."), unit_link(), margin_db, hold)), range));
     }
 
     for (rule, range) in rules {
@@ -295,21 +283,7 @@ fn every_rejection_has_no_numbers_but_those_of_its_true_range() {
     }
 }
 
-#[test]
-fn calls_at_the_same_time_each_read_their_own_folder() {
-    thread::scope(|scope| {
-        for rate in 1..=4 {
-            scope.spawn(move || {
-                let folder = new_folder(&format!("thread{rate}"));
-                for minute in 0..20 {
-                    write_map(folder.join(format!("{minute}.rain")), minute, 100, rate.into());
-                }
-                let storm = analyze(&folder, &[unit_link()]).unwrap();
-                assert_eq!(decibels(&storm.series[0]), [f64::from(rate); 20]);
-            });
-        }
-    });
-}
+// What happens during a call.
 
 /// Returns a folder whose five maps are large enough for a call to yield between them.
 fn slow_folder(test: &str, rate: f64) -> PathBuf {
@@ -332,6 +306,61 @@ fn begin<F: Future>(call: F) -> Pin<Box<F>> {
     call
 }
 
+/// Returns the link's losses from a call that meets `change` part of the way through, or none if
+/// the call fails and says that something changed.
+fn losses_during(folder: &Path, change: impl FnOnce()) -> Option<Vec<f64>> {
+    let links = [unit_link()];
+    let call = begin(analyze_storm(folder.to_str().unwrap(), &links, 3));
+    change();
+    match block_on(call) {
+        Ok(storm) => Some(decibels(&storm.series[0])),
+        Err(error) => {
+            assert!(error.to_string().contains("changed"), "{error}");
+            None
+        }
+    }
+}
+
+/// Calls the library again and again while another thread keeps calling `change`. The folder has
+/// too many maps for the system to list in one go. Returns how many of them each call reported.
+fn counts_during(test: &str, change: fn(&Path, usize)) -> Vec<Result<usize, String>> {
+    let folder = new_folder(test);
+    for i in 0..1000 {
+        write_map(folder.join(format!("{i:060}.rain")), i, 1, 1.0);
+    }
+    fs::rename(folder.join(format!("{:060}.rain", 0)), folder.join("0.rain")).unwrap();
+
+    let is_done = AtomicBool::new(false);
+    thread::scope(|scope| {
+        scope.spawn(|| {
+            (0..).take_while(|_| !is_done.load(Ordering::Relaxed)).for_each(|i| change(&folder, i))
+        });
+        let call = |_| analyze(&folder, &[unit_link()]).map_err(|error| error.to_string());
+        let storms: Vec<_> = (0..20).map(call).collect();
+        is_done.store(true, Ordering::Relaxed);
+
+        let count =
+            |storm: Storm| decibels(&storm.series[0]).iter().filter(|&&db| db == 1.0).count();
+        storms.into_iter().map(|storm| storm.map(count)).collect()
+    })
+}
+
+#[test]
+fn calls_at_the_same_time_each_read_their_own_folder() {
+    thread::scope(|scope| {
+        for rate in 1..=4 {
+            scope.spawn(move || {
+                let folder = new_folder(&format!("thread{rate}"));
+                for minute in 0..20 {
+                    write_map(folder.join(format!("{minute}.rain")), minute, 100, rate.into());
+                }
+                let storm = analyze(&folder, &[unit_link()]).unwrap();
+                assert_eq!(decibels(&storm.series[0]), [f64::from(rate); 20]);
+            });
+        }
+    });
+}
+
 #[test]
 fn a_call_yields_between_maps_and_can_be_dropped_there() {
     let (folder, links) = (slow_folder("dropped", 2.5), [unit_link()]);
@@ -350,21 +379,6 @@ fn a_call_fails_if_the_link_to_its_folder_is_moved() {
     fs::remove_file(&latest).unwrap();
     symlink(slow_folder("moved_to", 50.0), &latest).unwrap();
     assert!(matches!(block_on(call), Err(Error::Failed(Problem::FolderReplaced))));
-}
-
-/// Returns the link's losses from a call that meets `change` part of the way through, or none if
-/// the call fails and says that something changed.
-fn losses_during(folder: &Path, change: impl FnOnce()) -> Option<Vec<f64>> {
-    let links = [unit_link()];
-    let call = begin(analyze_storm(folder.to_str().unwrap(), &links, 3));
-    change();
-    match block_on(call) {
-        Ok(storm) => Some(decibels(&storm.series[0])),
-        Err(error) => {
-            assert!(error.to_string().contains("changed"), "{error}");
-            None
-        }
-    }
 }
 
 #[test]
@@ -416,30 +430,6 @@ fn a_new_hard_link_or_mode_is_no_change_to_a_map() {
     assert_eq!(losses, Some(vec![1.0; 5]));
 }
 
-/// Calls the library again and again while another thread keeps calling `change`. The folder has
-/// too many maps for the system to list in one go. Returns how many of them each call reported.
-fn counts_during(test: &str, change: fn(&Path, usize)) -> Vec<Result<usize, String>> {
-    let folder = new_folder(test);
-    for i in 0..1000 {
-        write_map(folder.join(format!("{i:060}.rain")), i, 1, 1.0);
-    }
-    fs::rename(folder.join(format!("{:060}.rain", 0)), folder.join("0.rain")).unwrap();
-
-    let is_done = AtomicBool::new(false);
-    thread::scope(|scope| {
-        scope.spawn(|| {
-            (0..).take_while(|_| !is_done.load(Ordering::Relaxed)).for_each(|i| change(&folder, i))
-        });
-        let call = |_| analyze(&folder, &[unit_link()]).map_err(|error| error.to_string());
-        let storms: Vec<_> = (0..20).map(call).collect();
-        is_done.store(true, Ordering::Relaxed);
-
-        let count =
-            |storm: Storm| decibels(&storm.series[0]).iter().filter(|&&db| db == 1.0).count();
-        storms.into_iter().map(|storm| storm.map(count)).collect()
-    })
-}
-
 #[test]
 fn a_map_that_keeps_being_renamed_is_reported_once_or_the_call_says_so() {
     let counts = counts_during("restless", |folder, i| {
@@ -460,6 +450,8 @@ fn maps_and_other_files_that_keep_coming_never_fail_a_call() {
     });
     assert_eq!(counts, vec![Ok(1000); 20]);
 }
+
+// Large inputs.
 
 #[test]
 fn a_million_cells_add_up_to_the_length_of_their_path() {
