@@ -1,5 +1,8 @@
 //! Runs the built command.
 
+mod common;
+
+use common::{map_text, new_folder};
 use std::ffi::OsStr;
 use std::fs;
 use std::os::unix::ffi::OsStrExt;
@@ -8,6 +11,10 @@ use std::path::{Path, PathBuf};
 use std::process::{Command, Output};
 
 const LINKS: &str = "examples/links.txt";
+const EXAMPLE_LINKS: &str = include_str!("../../../examples/links.txt");
+const DIAGONAL: &str = "diagonal 0.5 0.5 2.5 2.5 23 0.1286 1.0214";
+const PLAIN_FORM: &str = "NAME X1 Y1 X2 Y2 GHZ K ALPHA";
+const OUTAGE_FORM: &str = "NAME X1 Y1 X2 Y2 GHZ K ALPHA MARGIN";
 
 fn report(args: &[impl AsRef<OsStr>]) -> Output {
     let project = concat!(env!("CARGO_MANIFEST_DIR"), "/../..");
@@ -15,27 +22,47 @@ fn report(args: &[impl AsRef<OsStr>]) -> Output {
     command.args(args).current_dir(project).output().unwrap()
 }
 
-fn refusal(args: &[&str]) -> (Option<i32>, String) {
+/// Returns the report of a run that has to succeed.
+fn printed(args: &[impl AsRef<OsStr>]) -> String {
+    let output = report(args);
+    assert!(output.status.success(), "{output:?}");
+    String::from_utf8(output.stdout).unwrap()
+}
+
+/// An exit code, and what was written to standard error.
+type Refusal = (Option<i32>, String);
+
+/// Returns how a run ends that has to print no report.
+fn refusal(args: &[impl AsRef<OsStr>]) -> Refusal {
     let output = report(args);
     assert!(output.stdout.is_empty());
     (output.status.code(), String::from_utf8(output.stderr).unwrap())
 }
 
-#[test]
-fn the_example_storm_is_reported() {
-    let output = report(&["examples/storm", "examples/links.txt"]);
-    assert!(output.status.success());
-    assert_eq!(String::from_utf8(output.stdout).unwrap(), include_str!("example_report.txt"));
+fn refusals_of_both(folder: &str, links: &str) -> [Refusal; 2] {
+    [refusal(&[folder, links]), refusal(&["--outages", "300", folder, links])]
 }
 
-/// Returns an empty folder of this test's own.
-fn new_folder(test: &str) -> PathBuf {
-    let folder = Path::new(env!("CARGO_TARGET_TMPDIR")).join(test);
-    if folder.exists() {
-        fs::remove_dir_all(&folder).unwrap();
-    }
-    fs::create_dir_all(&folder).unwrap();
-    folder
+fn failure(message: &str) -> Refusal {
+    (Some(1), format!("storm-report: {message}\n"))
+}
+
+fn bad_line(links: &str, line: usize, form: &str) -> Refusal {
+    failure(&format!("{links}: line {line}: expected {form}"))
+}
+
+/// Writes a links file of this test's own, and returns its path.
+fn links_file(test: &str, text: &str) -> String {
+    let file = format!("{}/{test}.txt", env!("CARGO_TARGET_TMPDIR"));
+    fs::write(&file, text).unwrap();
+    file
+}
+
+/// Returns a folder with one map, of one cell of 1 km with a rate of 2.
+fn one_cell(test: &str) -> String {
+    let folder = new_folder(test);
+    fs::write(folder.join("a.rain"), map_text("2027-01-07T12:00:00Z", "0 0", &["2"])).unwrap();
+    folder.to_str().unwrap().to_string()
 }
 
 /// Returns a folder of this test's own, with a copy of the example storm.
@@ -48,17 +75,24 @@ fn copy_example(test: &str) -> PathBuf {
     folder
 }
 
+// The plain report.
+
+#[test]
+fn the_example_storm_is_reported() {
+    assert_eq!(printed(&["examples/storm", LINKS]), include_str!("example_report.txt"));
+}
+
 #[test]
 fn each_repeated_time_is_reported_before_the_links() {
     let folder = copy_example("repeated");
-    let text = || String::from_utf8(report(&[&folder, Path::new("examples/links.txt")]).stdout);
+    let text = || printed(&[&folder, Path::new(LINKS)]);
 
     symlink("1205.rain", folder.join("latest.rain")).unwrap();
-    assert_eq!(text().unwrap(), include_str!("repeated_report.txt"));
+    assert_eq!(text(), include_str!("repeated_report.txt"));
 
     fs::copy(folder.join("1155.rain"), folder.join("resent.rain")).unwrap();
     assert_eq!(
-        text().unwrap().lines().take(4).collect::<Vec<_>>(),
+        text().lines().take(4).collect::<Vec<_>>(),
         [
             "1200.rain is incomplete (missing cells: 1)",
             "maps with the same time: 1155.rain, resent.rain",
@@ -75,67 +109,47 @@ fn a_mark_for_no_data_is_refused_with_the_allowed_range() {
     let message = "1200.rain, line 7: expected a rain rate from 0 to 3,000 mm/h, or NA";
     for mark in ["65535", "-999"] {
         fs::write(folder.join("1200.rain"), map.replace("NA", mark)).unwrap();
-        assert_eq!(
-            refusal(&[folder.to_str().unwrap(), "examples/links.txt"]),
-            (Some(1), format!("storm-report: {message}\n"))
-        );
+        assert_eq!(refusal(&[folder.to_str().unwrap(), LINKS]), failure(message));
     }
 }
 
 #[test]
 fn mistakes_are_explained() {
-    let failure = |message: &str| (Some(1), format!("storm-report: {message}\n"));
     let usage = "usage: storm-report [--outages HOLD] MAP_FOLDER LINKS_FILE\n";
     for args in [&[][..], &["--outages", "300"], &["--outages", "examples/storm", LINKS]] {
         assert_eq!(refusal(args), (Some(2), usage.into()));
     }
     assert_eq!(
-        refusal(&["nowhere", "examples/links.txt"]),
+        refusal(&["nowhere", LINKS]),
         failure("can't list the folder of maps: no such file or folder")
     );
-    assert_eq!(
-        refusal(&["examples", "examples/links.txt"]),
-        failure("there are no .rain files in examples")
-    );
+    assert_eq!(refusal(&["examples", LINKS]), failure("there are no .rain files in examples"));
     assert_eq!(
         refusal(&["examples/storm", "examples/storm/1200.rain"]),
-        failure("examples/storm/1200.rain: line 1: expected NAME X1 Y1 X2 Y2 GHZ K ALPHA")
+        bad_line("examples/storm/1200.rain", 1, PLAIN_FORM)
     );
 }
 
 #[test]
 fn a_path_that_is_not_utf8_is_read_or_explained() {
     let links = Path::new(env!("CARGO_TARGET_TMPDIR")).join(OsStr::from_bytes(b"z\xfcrich.txt"));
-    fs::write(&links, include_str!("../../../examples/links.txt")).unwrap();
-    let output = report(&[Path::new("examples/storm"), &links]);
-    assert_eq!(String::from_utf8(output.stdout).unwrap(), include_str!("example_report.txt"));
+    fs::write(&links, EXAMPLE_LINKS).unwrap();
+    assert_eq!(printed(&[Path::new("examples/storm"), &links]), include_str!("example_report.txt"));
 
     // The library takes its folder as text, so this one can only be refused.
-    let output = report(&[OsStr::from_bytes(b"z\xfcrich"), links.as_os_str()]);
-    assert_eq!(output.status.code(), Some(1));
-    assert_eq!(output.stderr, "storm-report: z\u{fffd}rich: the path isn't UTF-8\n".as_bytes());
+    assert_eq!(
+        refusal(&[OsStr::from_bytes(b"z\xfcrich"), links.as_os_str()]),
+        failure("z\u{fffd}rich: the path isn't UTF-8")
+    );
 }
 
-fn printed(args: &[&str]) -> String {
-    let output = report(args);
-    assert!(output.status.success(), "{output:?}");
-    String::from_utf8(output.stdout).unwrap()
-}
-
-/// Writes a links file of this test's own, and returns its path.
-fn links_file(test: &str, text: &str) -> String {
-    let file = format!("{}/{test}.txt", env!("CARGO_TARGET_TMPDIR"));
-    fs::write(&file, text).unwrap();
-    file
-}
+// The outage report.
 
 /// Reports the outages of a link with a margin of 10 dB, given each map's time and its two cells.
 fn outages_on(test: &str, hold: &str, maps: &[(&str, &str)]) -> String {
     let folder = new_folder(test);
     for (i, (time, row)) in maps.iter().enumerate() {
-        let header = "rain-map 1\norigin_km 0 0\ncell_km 1\ndimensions 2 1";
-        fs::write(folder.join(format!("{i}.rain")), format!("{header}\ntime {time}\n{row}\n"))
-            .unwrap();
+        fs::write(folder.join(format!("{i}.rain")), map_text(time, "0 0", &[row])).unwrap();
     }
     let links = links_file(test, "short 0 0.5 2 0.5 23 1 1 10\n");
     printed(&["--outages", hold, folder.to_str().unwrap(), &links])
@@ -155,17 +169,6 @@ fn the_example_outages_are_reported() {
             "  unknown 2027-01-07T12:00:00Z to 2027-01-07T12:05:00Z",
         ]
     );
-}
-
-#[test]
-fn the_plain_report_ignores_a_ninth_number_or_its_absence() {
-    for margin in ["", "15", "-3"] {
-        let lines = include_str!("../../../examples/links.txt").lines();
-        let text: String =
-            lines.map(|line| format!("{} {margin}\n", line.rsplit_once(' ').unwrap().0)).collect();
-        let links = links_file("ignored", &text);
-        assert_eq!(printed(&["examples/storm", &links]), include_str!("example_report.txt"));
-    }
 }
 
 #[test]
@@ -213,7 +216,6 @@ fn any_time_is_printed_in_utc_with_six_decimals_or_none() {
 
 #[test]
 fn mistakes_in_asking_for_outages_are_explained() {
-    let failure = |message: &str| (Some(1), format!("storm-report: {message}\n"));
     for hold in ["0", "86401", "-5", "1.5", "5m", "", "99999999999999999999"] {
         assert_eq!(
             refusal(&["--outages", hold, "examples/storm", LINKS]),
@@ -232,12 +234,12 @@ fn mistakes_in_asking_for_outages_are_explained() {
         let links = links_file("no_margin", &format!("\nshort 0 0.5 2 0.5 23 1 1 {ending}\n"));
         assert_eq!(
             refusal(&["--outages", "300", "examples/storm", &links]),
-            failure(&format!("{links}: line 2: expected NAME X1 Y1 X2 Y2 GHZ K ALPHA MARGIN"))
+            bad_line(&links, 2, OUTAGE_FORM)
         );
     }
 }
 
-const DIAGONAL: &str = "diagonal 0.5 0.5 2.5 2.5 23 0.1286 1.0214";
+// Wet antennas.
 
 #[test]
 fn the_plain_report_says_what_wet_antennas_added() {
@@ -287,7 +289,7 @@ fn the_outage_report_counts_wet_antennas() {
 #[test]
 fn a_wet_loss_of_0_changes_neither_report() {
     for ending in [" wet=0\n", " wet=-0\n"] {
-        let text = include_str!("../../../examples/links.txt").replace('\n', ending);
+        let text = EXAMPLE_LINKS.replace('\n', ending);
         let links = links_file("dry", &text);
         assert_eq!(printed(&["examples/storm", &links]), include_str!("example_report.txt"));
         assert_eq!(
@@ -302,19 +304,15 @@ fn mistakes_in_a_wet_loss_are_explained() {
     let file = |ending: &str| links_file("bad_wet", &format!("\n{DIAGONAL} {ending}\n"));
     let plain = |links: &str| refusal(&["examples/storm", links]);
     let outages = |links: &str| refusal(&["--outages", "300", "examples/storm", links]);
-    let bad_line = |links: &str, margin: &str| {
-        let form = format!("NAME X1 Y1 X2 Y2 GHZ K ALPHA{margin}");
-        (Some(1), format!("storm-report: {links}: line 2: expected {form}\n"))
-    };
 
     for ending in ["wet=", "2 wet=", "2 wet=x", "2 wet= 1.5", "wet=1.5 2", "2 wet=1 wet=1"] {
         let links = file(ending);
-        assert_eq!(plain(&links), bad_line(&links, ""));
-        assert_eq!(outages(&links), bad_line(&links, " MARGIN"));
+        assert_eq!(plain(&links), bad_line(&links, 2, PLAIN_FORM));
+        assert_eq!(outages(&links), bad_line(&links, 2, OUTAGE_FORM));
     }
 
     let links = file("wet=1.5");
-    assert_eq!(outages(&links), bad_line(&links, " MARGIN"));
+    assert_eq!(outages(&links), bad_line(&links, 2, OUTAGE_FORM));
 
     for ending in ["2 wet=-1", "2 wet=inf", "2 wet=NaN"] {
         let links = file(ending);
@@ -325,22 +323,35 @@ fn mistakes_in_a_wet_loss_are_explained() {
     }
 }
 
-/// Returns a folder with one map, of one cell of 1 km with a rate of 2.
-fn one_cell(test: &str) -> String {
-    let folder = new_folder(test);
-    let header = "rain-map 1\norigin_km 0 0\ncell_km 1\ndimensions 1 1";
-    fs::write(folder.join("a.rain"), format!("{header}\ntime 2027-01-07T12:00:00Z\n2\n")).unwrap();
-    folder.to_str().unwrap().to_string()
-}
+// The links file.
 
-fn refusals_of_both(folder: &str, links: &str) -> [(Option<i32>, String); 2] {
-    [refusal(&[folder, links]), refusal(&["--outages", "300", folder, links])]
-}
-
-fn above_the_limit(links: &str, line: usize) -> (Option<i32>, String) {
+fn above_the_limit(links: &str, line: usize) -> Refusal {
     let advice = "Check that no number is missing, and note that a name can't have spaces";
-    let message = format!("{links}: line {line}: K and ALPHA can't be above 3. {advice}");
-    (Some(1), format!("storm-report: {message}\n"))
+    failure(&format!("{links}: line {line}: K and ALPHA can't be above 3. {advice}"))
+}
+
+/// Returns each way in which an editor might save these lines.
+fn every_form_of(lines: &[&str]) -> Vec<String> {
+    let mut forms = Vec::new();
+    for mark in ["", "\u{feff}"] {
+        for endings in [["\n"; 2], ["\r\n"; 2], ["\r"; 2], ["\r", "\r\n"]] {
+            let ended = lines.iter().zip(endings.iter().cycle());
+            let text: String = ended.flat_map(|(line, ending)| [*line, *ending]).collect();
+            forms.extend([format!("{mark}{text}"), format!("{mark}{}", text.trim_end())]);
+        }
+    }
+    forms
+}
+
+#[test]
+fn the_plain_report_ignores_a_ninth_number_or_its_absence() {
+    for margin in ["", "15", "-3"] {
+        let lines = EXAMPLE_LINKS.lines();
+        let text: String =
+            lines.map(|line| format!("{} {margin}\n", line.rsplit_once(' ').unwrap().0)).collect();
+        let links = links_file("ignored", &text);
+        assert_eq!(printed(&["examples/storm", &links]), include_str!("example_report.txt"));
+    }
 }
 
 #[test]
@@ -376,7 +387,7 @@ fn k_and_alpha_may_be_3_and_no_more() {
 
 #[test]
 fn no_example_link_is_misread_for_a_word_too_many_or_too_few() {
-    for line in include_str!("../../../examples/links.txt").lines().skip(1) {
+    for line in EXAMPLE_LINKS.lines().skip(1) {
         // Each is given a margin of 10, since one of 3 or less would pass for an alpha.
         let words: Vec<&str> = line.split_whitespace().take(8).chain(["10"]).collect();
         let without = |i: usize| [&words[..i], &words[i + 1..]].concat();
@@ -410,22 +421,9 @@ fn a_link_that_is_commented_out_stays_so_whatever_the_editor() {
 fn a_links_file_with_no_links_is_refused() {
     for text in ["", "# name x1 y1\n", "\u{feff}", " \r\n\r"] {
         let links = links_file("no_links", text);
-        let failure = (Some(1), format!("storm-report: there are no links in {links}\n"));
-        assert_eq!(refusals_of_both("examples/storm", &links), [failure.clone(), failure]);
+        let no_links = failure(&format!("there are no links in {links}"));
+        assert_eq!(refusals_of_both("examples/storm", &links), [no_links.clone(), no_links]);
     }
-}
-
-/// Returns each way in which an editor might save these lines.
-fn every_form_of(lines: &[&str]) -> Vec<String> {
-    let mut forms = Vec::new();
-    for mark in ["", "\u{feff}"] {
-        for endings in [["\n"; 2], ["\r\n"; 2], ["\r"; 2], ["\r", "\r\n"]] {
-            let ended = lines.iter().zip(endings.iter().cycle());
-            let text: String = ended.flat_map(|(line, ending)| [*line, *ending]).collect();
-            forms.extend([format!("{mark}{text}"), format!("{mark}{}", text.trim_end())]);
-        }
-    }
-    forms
 }
 
 #[test]
@@ -440,12 +438,10 @@ fn every_form_of_a_links_file_has_the_same_links_and_line_numbers() {
 
     for text in [[comment, b, "c"], ["", "", "c"]].iter().flat_map(|lines| every_form_of(lines)) {
         let links = links_file("forms", &text);
-        let message =
-            format!("storm-report: {links}: line 3: expected NAME X1 Y1 X2 Y2 GHZ K ALPHA\n");
-        assert_eq!(refusal(&[&folder, &links]), (Some(1), message), "{text:?}");
+        assert_eq!(refusal(&[&folder, &links]), bad_line(&links, 3, PLAIN_FORM), "{text:?}");
     }
 
-    let example: Vec<&str> = include_str!("../../../examples/links.txt").lines().collect();
+    let example: Vec<&str> = EXAMPLE_LINKS.lines().collect();
     for text in every_form_of(&example) {
         let report = printed(&["--outages", "300", "examples/storm", &links_file("forms", &text)]);
         assert_eq!(report, include_str!("outage_report.txt"), "{text:?}");
