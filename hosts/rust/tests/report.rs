@@ -13,6 +13,11 @@ use std::process::{Command, Output};
 const LINKS: &str = "examples/links.txt";
 const EXAMPLE_LINKS: &str = include_str!("../../../examples/links.txt");
 const DIAGONAL: &str = "diagonal 0.5 0.5 2.5 2.5 23 0.1286 1.0214";
+const NOON: &str = "2027-01-07T12:00:00Z";
+
+/// A link across one cell, which loses as many dB as the rate and has a margin of 10.
+const UNIT_LINK: &str = "a 0 0.5 1 0.5 23 1 1 10";
+
 const PLAIN_FORM: &str = "NAME X1 Y1 X2 Y2 GHZ K ALPHA";
 const OUTAGE_FORM: &str = "NAME X1 Y1 X2 Y2 GHZ K ALPHA MARGIN";
 
@@ -58,11 +63,18 @@ fn links_file(test: &str, text: &str) -> String {
     file
 }
 
+/// Returns a folder of this test's own, with a file for each name and text.
+fn folder_with(test: &str, files: &[(&str, String)]) -> String {
+    let folder = new_folder(test);
+    for (name, text) in files {
+        fs::write(folder.join(name), text).unwrap();
+    }
+    folder.to_str().unwrap().to_string()
+}
+
 /// Returns a folder with one map, of one cell of 1 km with a rate of 2.
 fn one_cell(test: &str) -> String {
-    let folder = new_folder(test);
-    fs::write(folder.join("a.rain"), map_text("2027-01-07T12:00:00Z", "0 0", &["2"])).unwrap();
-    folder.to_str().unwrap().to_string()
+    folder_with(test, &[("a.rain", map_text(NOON, "0 0", &["2"]))])
 }
 
 /// Returns a folder of this test's own, with a copy of the example storm.
@@ -114,6 +126,16 @@ fn a_mark_for_no_data_is_refused_with_the_allowed_range() {
 }
 
 #[test]
+fn a_map_cannot_have_a_byte_order_mark_or_bare_crs() {
+    let map = map_text(NOON, "0 0", &["2"]);
+    let malformed = failure("a.rain, line 1: expected `rain-map 1`");
+    for text in [format!("\u{feff}{map}"), map.replace('\n', "\r")] {
+        let folder = folder_with("map_forms", &[("a.rain", text)]);
+        assert_eq!(refusals_of_both(&folder, LINKS), [malformed.clone(), malformed.clone()]);
+    }
+}
+
+#[test]
 fn mistakes_are_explained() {
     let usage = "usage: storm-report [--outages HOLD] MAP_FOLDER LINKS_FILE\n";
     for args in [&[][..], &["--outages", "300"], &["--outages", "examples/storm", LINKS]] {
@@ -153,6 +175,11 @@ fn outages_on(test: &str, hold: &str, maps: &[(&str, &str)]) -> String {
     }
     let links = links_file(test, "short 0 0.5 2 0.5 23 1 1 10\n");
     printed(&["--outages", hold, folder.to_str().unwrap(), &links])
+}
+
+/// Reports the outages of `UNIT_LINK` on these files.
+fn unit_outages(test: &str, hold: &str, files: &[(&str, String)]) -> String {
+    printed(&["--outages", hold, &folder_with(test, files), &links_file(test, UNIT_LINK)])
 }
 
 #[test]
@@ -215,6 +242,55 @@ fn any_time_is_printed_in_utc_with_six_decimals_or_none() {
 }
 
 #[test]
+fn a_leap_second_is_the_same_time_as_the_second_after_it() {
+    let files = [
+        ("a.rain", map_text("2016-12-31T23:59:60Z", "0 0", &["20"])),
+        ("b.rain", map_text("2017-01-01T00:00:00Z", "0 0", &["30"])),
+    ];
+    assert_eq!(
+        unit_outages("leap", "60", &files).lines().collect::<Vec<_>>(),
+        [
+            "maps with the same time: a.rain, b.rain",
+            "a, 23 GHz, margin 10 dB: down 1.0 min, up 0.0 min, unknown 0.0 min",
+            "  down 2017-01-01T00:00:00Z to 2017-01-01T00:01:00Z, peak 30.00 dB at 2017-01-01T00:00:00Z",
+        ]
+    );
+}
+
+#[test]
+fn a_tile_that_is_a_second_late_ends_the_hold_of_another() {
+    let files = [
+        ("west.rain", map_text(NOON, "0 0", &["40"])),
+        ("east.rain", map_text("2027-01-07T12:00:01Z", "1 0", &["0"])),
+    ];
+    assert_eq!(
+        unit_outages("tiles", "300", &files).lines().collect::<Vec<_>>(),
+        [
+            "a, 23 GHz, margin 10 dB: down 0.0 min, up 0.0 min, unknown 5.0 min",
+            "  down 2027-01-07T12:00:00Z to 2027-01-07T12:00:01Z, peak 40.00 dB at 2027-01-07T12:00:00Z",
+            "  unknown 2027-01-07T12:00:01Z to 2027-01-07T12:05:01Z",
+        ]
+    );
+}
+
+#[test]
+fn a_compressed_map_is_passed_over_and_leaves_a_gap() {
+    let files = [
+        ("1200.rain", map_text(NOON, "0 0", &["1"])),
+        ("1205.rain.gz", "anything".into()),
+        ("1210.rain", map_text("2027-01-07T12:10:00Z", "0 0", &["1"])),
+    ];
+    assert_eq!(
+        unit_outages("compressed", "300", &files).lines().collect::<Vec<_>>(),
+        [
+            "no map from 2027-01-07T12:05:00Z to 2027-01-07T12:10:00Z",
+            "a, 23 GHz, margin 10 dB: down 0.0 min, up 10.0 min, unknown 5.0 min",
+            "  unknown 2027-01-07T12:05:00Z to 2027-01-07T12:10:00Z",
+        ]
+    );
+}
+
+#[test]
 fn mistakes_in_asking_for_outages_are_explained() {
     for hold in ["0", "86401", "-5", "1.5", "5m", "", "99999999999999999999"] {
         assert_eq!(
@@ -237,6 +313,18 @@ fn mistakes_in_asking_for_outages_are_explained() {
             bad_line(&links, 2, OUTAGE_FORM)
         );
     }
+}
+
+#[test]
+fn of_several_mistakes_the_hold_comes_first_and_then_the_links_file() {
+    let ask = |hold, links| refusal(&["--outages", hold, "nowhere", links]);
+    let links = links_file("several", "c\n");
+    assert_eq!(
+        ask("0", &links),
+        failure("the hold must be a whole number of seconds from 1 to 86,400")
+    );
+    assert_eq!(ask("300", &links), bad_line(&links, 1, OUTAGE_FORM));
+    assert_eq!(ask("300", LINKS), failure("can't list the folder of maps: no such file or folder"));
 }
 
 // Wet antennas.
@@ -297,6 +385,20 @@ fn a_wet_loss_of_0_changes_neither_report() {
             include_str!("outage_report.txt")
         );
     }
+}
+
+#[test]
+fn a_wet_loss_that_overflows_fails_neither_report() {
+    let folder = one_cell("huge_wet");
+    let links = links_file("huge_wet", &format!("{UNIT_LINK} wet=1e308\n"));
+    assert_eq!(printed(&[&folder, &links]), "a, 23 GHz\n    0.0 min  too large to compute\n");
+    assert_eq!(
+        printed(&["--outages", "300", &folder, &links]).lines().collect::<Vec<_>>(),
+        [
+            "a, 23 GHz, margin 10 dB: down 0.0 min, up 0.0 min, unknown 5.0 min",
+            "  unknown 2027-01-07T12:00:00Z to 2027-01-07T12:05:00Z",
+        ]
+    );
 }
 
 #[test]
@@ -415,6 +517,31 @@ fn a_link_that_is_commented_out_stays_so_whatever_the_editor() {
         let links = links_file("editors", &text);
         assert_eq!(printed(&[&folder, &links]), "b, 23 GHz\n    0.0 min    2.00 dB  (0,0) 2.00\n");
     }
+}
+
+#[test]
+fn lines_may_be_indented_and_links_may_share_a_name() {
+    let text = "  # a comment\n\ta\t0\t0.5\t1\t0.5\t23\t1\t1\na 0 0.5 0.5 0.5 38 1 1\n";
+    assert_eq!(
+        printed(&[&one_cell("indented"), &links_file("indented", text)])
+            .lines()
+            .collect::<Vec<_>>(),
+        [
+            "a, 23 GHz",
+            "    0.0 min    2.00 dB  (0,0) 2.00",
+            "a, 38 GHz",
+            "    0.0 min    1.00 dB  (0,0) 1.00",
+        ]
+    );
+}
+
+#[test]
+fn a_comment_has_to_be_a_line_of_its_own() {
+    let links = links_file("comment", &format!("{UNIT_LINK} # mast\n"));
+    assert_eq!(
+        refusals_of_both(&one_cell("comment"), &links),
+        [PLAIN_FORM, OUTAGE_FORM].map(|form| bad_line(&links, 1, form))
+    );
 }
 
 #[test]
