@@ -46,11 +46,11 @@ pub fn reading(link: Link, map: RainMap, top_cells: Size) -> Reading {
   // A link is flagged exactly when it leaves the grid, or has some length in a missing cell.
   claim (result is :off_grid) == not is_on_grid
   claim if traced is some(path) {
-    (result is :missing_cells(_)) == any crossing in path { lacks_rain(crossing, map) }
+    (result is :missing_cells(_)) == any crossing in path { is_in_missing_cell(crossing, map) }
   }
 
   claim if traced is some(path) and result is :missing_cells(cells) {
-    cells == path.filter(crossing => lacks_rain(crossing, map)).map(crossing => crossing.cell)
+    cells == missing_cells_on(path, map)
   }
 
   // The attenuation is the sum over all of the path and the wet antennas, and it's only withheld if
@@ -67,7 +67,7 @@ pub fn reading(link: Link, map: RainMap, top_cells: Size) -> Reading {
     fade.antennas_db == wet_antennas_db(link, path, map)
   }
 
-  // That's the same sum that `known_db` gives.
+  // That's the same sum that outages go by.
   claim if traced is some(path) {
     (if result is :measured(fade) { fade.attenuation_db == known_loss_db(link, path, map) })
       and if result is :overflow { not known_loss_db(link, path, map).is_finite() }
@@ -87,13 +87,52 @@ pub fn reading(link: Link, map: RainMap, top_cells: Size) -> Reading {
     result is :measured(fade) and fade.attenuation_db == 0.0
   }
 
-  crossings = grid.trace_path(map.grid, link.from, link.to) else return :off_grid
+  loss = add_up(link, map) else return :off_grid
+  if not loss.missing.is_empty() { return :missing_cells(loss.missing) }
+  spec path = traced else []
+  spec cells_db = total_db(losses(link, path, map))
+  proof all_is_known(link, path, map)
+  proof adds_at_most_twice(cells_db, link.wet_loss_db, wet_antennas(path, map))
+  proof zero_adds_nothing(cells_db, loss.antennas_db)
+  prove if link.from == link.to { wet_antennas(path, map) == 0 and cells_db == 0.0 }
+  if not loss.known_db.is_finite() { return :overflow }
+  :measured(Fade {
+    attenuation_db: loss.known_db,
+    antennas_db: loss.antennas_db,
+    top_cells: largest(loss.contributions, top_cells),
+  })
+}
+
+// What one map shows of a link's loss. `known_db` is the sum of the `contributions`, which are from
+// the cells that have a rate, and of `antennas_db`. If any cells are `missing`, it's only the least
+// that the link can have lost, so it's never reported.
+pub data Loss {
+  known_db: F64,
+  antennas_db: F64,
+  contributions: List<Contribution>,
+  missing: List<Cell>,
+}
+
+// Traces the link and adds up its loss, or returns none if it leaves the grid.
+pub fn add_up(link: Link, map: RainMap) -> Loss? {
+  spec traced = grid.trace_path(map.grid, link.from, link.to)
+
+  claim (result is none) == (traced is none)
+  claim (result is none) == not (map.grid.covers(link.from) and map.grid.covers(link.to))
+  claim if traced is some(path) and result is some(loss) {
+    identical(loss.known_db, known_loss_db(link, path, map))
+      and identical(loss.antennas_db, wet_antennas_db(link, path, map))
+      and identical(loss.contributions, losses(link, known_part(path, map), map))
+      and loss.missing == missing_cells_on(path, map)
+      and loss.missing.is_empty() == not any crossing in path { is_in_missing_cell(crossing, map) }
+  }
+
+  crossings = try grid.trace_path(map.grid, link.from, link.to)
 
   var contributions = List<Contribution>(), missing = List<Cell>()
   for i, crossing in crossings {
-    invariant (missing.size > 0) == any done in crossings[..i] { lacks_rain(done, map) }
-    invariant missing == crossings[..i].filter(done => lacks_rain(done, map)).map(done => done.cell)
-    invariant if missing.size == 0 { identical(contributions, losses(link, crossings[..i], map)) }
+    invariant missing == missing_cells_on(crossings[..i], map)
+    invariant identical(contributions, losses(link, known_part(crossings[..i], map), map))
 
     // With no length there's no attenuation, even if the rain is unknown.
     if crossing.length_km == 0.0 { continue }
@@ -104,46 +143,11 @@ pub fn reading(link: Link, map: RainMap, top_cells: Size) -> Reading {
     }
   }
 
-  if not missing.is_empty() { return :missing_cells(missing) }
-  cells_db = contributions.sum(each => each.attenuation_db)
-  prove identical(contributions, losses(link, crossings, map))
-  prove identical(cells_db, total_db(contributions))
-  proof all_is_known(link, crossings, map)
-  antennas_db = antenna_loss(link, crossings, map)
-  proof adds_at_most_twice(cells_db, link.wet_loss_db, wet_antennas(crossings, map))
-  proof zero_adds_nothing(cells_db, antennas_db)
-  prove if link.from == link.to { wet_antennas(crossings, map) == 0 and cells_db == 0.0 }
-  attenuation_db = cells_db + antennas_db
-  if not attenuation_db.is_finite() { return :overflow }
-  :measured(Fade { attenuation_db, antennas_db, top_cells: largest(contributions, top_cells) })
-}
-
-// Adds up just the cells that have a rate and the antennas that they wet, or returns none if the
-// link leaves the grid. If any are missing, this is only the least that the link can have lost, so
-// it's never reported.
-pub fn known_db(link: Link, map: RainMap) -> F64? {
-  spec traced = grid.trace_path(map.grid, link.from, link.to)
-
-  claim (result is none) == (traced is none)
-  claim if traced is some(path) and result is some(db) {
-    identical(db, known_loss_db(link, path, map))
-  }
-
-  crossings = try grid.trace_path(map.grid, link.from, link.to)
-
-  var contributions = List<Contribution>()
-  for i, crossing in crossings {
-    invariant identical(contributions, losses(link, known_part(crossings[..i], map), map))
-
-    if crossing.length_km > 0.0 and map.rate(crossing.cell) is some(rate) {
-      contributions.push(contribution(link, crossing, rate))
-    }
-  }
-
   cells_db = contributions.sum(each => each.attenuation_db)
   prove identical(contributions, losses(link, known_part(crossings, map), map))
   prove identical(cells_db, total_db(contributions))
-  cells_db + antenna_loss(link, crossings, map)
+  antennas_db = antenna_loss(link, crossings, map)
+  Loss { known_db: cells_db + antennas_db, antennas_db, contributions, missing }
 }
 
 pub spec fn known_loss_db(link: Link, path: [Crossing], map: RainMap) -> F64 {
@@ -172,16 +176,21 @@ spec fn has_rain_on(stretch: Crossing?, map: RainMap) -> Bool {
 }
 
 spec fn known_part(path: [Crossing], map: RainMap) -> [Crossing] {
-  path.filter(crossing => not lacks_rain(crossing, map))
+  path.filter(crossing => not is_in_missing_cell(crossing, map))
+}
+
+spec fn missing_cells_on(path: [Crossing], map: RainMap) -> [Cell] {
+  path.filter(crossing => is_in_missing_cell(crossing, map)).map(crossing => crossing.cell)
 }
 
 // On a path that has no missing cell, the known loss is all of it.
 proof fn all_is_known(link: Link, path: [Crossing], map: RainMap) {
-  require not any crossing in path { lacks_rain(crossing, map) }
+  require not any crossing in path { is_in_missing_cell(crossing, map) }
+  claim identical(losses(link, known_part(path, map), map), losses(link, path, map))
   claim identical(known_loss_db(link, path, map), whole_loss_db(link, path, map))
 }
 
-pub spec fn lacks_rain(crossing: Crossing, map: RainMap) -> Bool {
+pub spec fn is_in_missing_cell(crossing: Crossing, map: RainMap) -> Bool {
   map.grid.has(crossing.cell) and crossing.length_km > 0.0 and map.rate(crossing.cell) is none
 }
 
@@ -242,26 +251,26 @@ fn is_rained_on(crossing: Crossing, map: RainMap) -> Bool {
 fn largest(contributions: [Contribution], count: Size) -> List<Contribution> {
   claim are_largest(result, contributions, count)
 
-  var wet = contributions.filter(each => each.attenuation_db > 0.0)
-  wet.sort_by(each => -each.attenuation_db)
+  var ranked = contributions.filter(each => each.attenuation_db > 0.0)
+  ranked.sort_by(each => -each.attenuation_db)
 
-  // Any that's left out is either dry, or sorted after all of those that are kept.
-  prove every each in wet { each.attenuation_db > 0.0 }
-  prove every i in 0..wet.size {
-    every j in 0..i { wet[j].attenuation_db >= wet[i].attenuation_db }
+  // Any that's left out either added nothing, or is sorted after all of those that are kept.
+  prove every each in ranked { each.attenuation_db > 0.0 }
+  prove every i in 0..ranked.size {
+    every j in 0..i { ranked[j].attenuation_db >= ranked[i].attenuation_db }
   }
 
   prove every each in contributions {
     if each.attenuation_db > 0.0 {
-      any other in wet { identical(other, each) }
+      any other in ranked { identical(other, each) }
     }
   }
 
-  spec top = wet.first_items(count)
-  prove every each in wet {
+  spec top = ranked.first_items(count)
+  prove every each in ranked {
     top.count_of(each) > 0 or every kept in top { not (each.attenuation_db > kept.attenuation_db) }
   }
 
   // Copying the few that are kept lets the long list be freed.
-  copy wet.first_items(count)
+  copy ranked.first_items(count)
 }

@@ -98,8 +98,8 @@ test "a link that crosses missing cells is flagged with them" {
 test "the known cells of a link add up without the missing ones" {
   map = rain_map.parse(map_file(["0 2.5 10 0", "0 12 40 NA", "0 0 5 1"]))
   valley = Link { ..link((0.2, 1.5), (3.8, 1.2)), k: 0.4001, alpha: 0.8816 }
-  expect known_db(valley, map) is some(db) and db.to_fixed(2) == "13.97"
-  expect known_db(link((2.0, 2.0), (7.0, 2.5)), map) is none
+  expect add_up(valley, map) is some(loss) and loss.known_db.to_fixed(2) == "13.97"
+  expect add_up(link((2.0, 2.0), (7.0, 2.5)), map) is none
 }
 
 test "a link that leaves the grid is flagged" {

@@ -20,7 +20,7 @@ pub fn finding(subject: LinkMargin, map: RainMap) -> Finding {
   // rain that's known takes it above, and it only has a number if that's all of its rain.
   claim if traced is some(path) {
     db = fade.known_loss_db(subject.link, path, map)
-    is_whole = not any crossing in path { fade.lacks_rain(crossing, map) }
+    is_whole = not any crossing in path { fade.is_in_missing_cell(crossing, map) }
     (result is :up) == (is_whole and db.is_finite() and db <= subject.margin_db)
       and (result is :down(_)) == (db.is_finite() and db > subject.margin_db)
       and if result is :down(number) {
@@ -28,16 +28,14 @@ pub fn finding(subject: LinkMargin, map: RainMap) -> Finding {
       }
   }
 
-  LinkMargin { link, margin_db } = subject
-  match fade.reading(link, map, 0) {
-    :measured(total) if total.attenuation_db > margin_db => :down(total.attenuation_db)
-    :measured(_) => :up
-    :missing_cells(_) if is_down_on_known_rain(subject, map) => :down(none)
-    :missing_cells(_) | :off_grid | :overflow => :unknown
-  }
-}
+  loss = fade.add_up(subject.link, map) else return :unknown
+  if not loss.known_db.is_finite() { return :unknown }
+  is_over = loss.known_db > subject.margin_db
 
-// Rain in the missing cells could only add to the loss.
-fn is_down_on_known_rain(subject: LinkMargin, map: RainMap) -> Bool {
-  fade.known_db(subject.link, map) is some(db) and db.is_finite() and db > subject.margin_db
+  // Rain in the missing cells could only add to the loss.
+  if not loss.missing.is_empty() {
+    return if is_over { :down(none) } else { :unknown }
+  }
+
+  if is_over { :down(loss.known_db) } else { :up }
 }
