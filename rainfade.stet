@@ -1,8 +1,6 @@
 // Works out how much microwave links faded during a storm, and when that took them down, from a
 // folder of rain maps.
 
-part rainfade_proof
-
 import grants
 import io
 import system { FsError }
@@ -10,9 +8,13 @@ import tasks
 import xxh
 
 import ./src/fade { Link, Reading }
-import ./src/grid { Grid }
+import ./src/map_summary {
+  MapSummary, RepeatedTime, are_in_time_order, are_repeats_of, names_shared_once, repeated_times,
+  times_of,
+}
 import ./src/margin { Finding, LinkMargin }
-import ./src/rain_map { Expected, RainMap }
+import ./src/problem { Problem }
+import ./src/rain_map { RainMap }
 import ./src/spell { History, Observation }
 import ./src/timeline { Gap, Hold }
 
@@ -20,16 +22,10 @@ import ./src/timeline { Gap, Hold }
 // then word the rejection itself, and quote the largest numbers as negative.
 pub type TopCells = u64 where it <= 1 << 56, "must be from 0 to 72057594037927936"
 
-// A map that was read. It's flagged as incomplete if `missing_cells` isn't 0.
-pub data MapSummary { file: Text, time: Moment, grid: Grid, missing_cells: Size }
-
 pub data Sample { time: Moment, reading: Reading }
 
 // One link's attenuation over time. It has a sample for each of the storm's maps, in their order.
 pub data Series { link: Link, samples: List<Sample> }
-
-// A time that two or more maps have, and the files of all those maps in the storm's order.
-pub data RepeatedTime { time: Moment, files: List<Text> }
 
 // The maps and the repeated times are in time order, and the series are in the order that the links
 // were given.
@@ -43,12 +39,6 @@ pub data Outages {
   gaps: List<Gap>,
   histories: List<History>,
 }
-
-spec fn are_in_time_order(maps: [MapSummary]) -> Bool {
-  every i in 1..maps.size { maps[i - 1].time <= maps[i].time }
-}
-
-spec fn times_of(maps: [MapSummary]) -> [Moment] { maps.map(map => map.time) }
 
 // Whether each link has a history, whose spells and totals account for the whole period.
 spec fn Outages.accounts_for_period(self, links: [LinkMargin], hold: Hold) -> Bool {
@@ -66,39 +56,6 @@ spec fn Storm.has_every_sample(self, links: [Link]) -> Bool {
       and series.samples.size == @maps.size
       and every j, sample in series.samples { sample.time == @maps[j].time }
   }
-}
-
-// Whether `repeats` has just the times that several maps have, once each, earliest first, and with
-// the files of all those maps.
-spec fn are_repeats_of(repeats: [RepeatedTime], maps: [MapSummary]) -> Bool {
-  (every i in 0..repeats.size {
-    every j in 0..i { repeats[j].time < repeats[i].time }
-  })
-    and (every repeat in repeats {
-      repeat.files.size >= 2 and repeat.files == files_at(repeat.time, maps)
-    })
-    and every map in maps {
-      if files_at(map.time, maps).size >= 2 {
-        any repeat in repeats { repeat.time == map.time }
-      }
-    }
-}
-
-spec fn files_at(time: Moment, maps: [MapSummary]) -> [Text] {
-  maps.filter(map => map.time == time).map(map => map.file)
-}
-
-// Whether a map is named exactly when another has its time, and no file is named twice.
-spec fn names_shared_once(repeats: [RepeatedTime], maps: [MapSummary]) -> Bool {
-  (every i, map in maps {
-    (any repeat in repeats { repeat.files.has(map.file) })
-      == any j, other in maps { j != i and other.time == map.time }
-  })
-    and every i, repeat in repeats {
-      repeat.files.all_distinct(file => file) and every earlier in repeats[..i] {
-        every file in repeat.files { not earlier.files.has(file) }
-      }
-    }
 }
 
 // Whether `maps` has each map of one listing exactly once, and no others, and lacks none that any
@@ -152,10 +109,6 @@ spec fn is_finding_of(finding: Finding, subject: LinkMargin, map: RainMap) -> Bo
 
 spec fn was_read(file: Str, contents: [u8]) -> Bool {
   any grants.Readable.read(_, name) returned bytes { name == file and bytes == contents }
-}
-
-spec fn MapSummary.describes(self, map: RainMap) -> Bool {
-  @time == map.time and identical(@grid, map.grid) and @missing_cells == map.missing_cells()
 }
 
 spec fn is_reading_of(reading: Reading, link: Link, map: RainMap, top_cells: Size) -> Bool {
@@ -222,29 +175,6 @@ spec fn had_cause_to_fail() -> Bool {
     or stamp_of returned :unreadable(_)
     or grants.Readable.read failed _
     or rain_map.parse failed _
-}
-
-pub type Problem =
-  | unreadable_folder(reason: FsError)
-  | unreadable_map(file: Text, reason: FsError)
-  | bad_map(file: Text, line: Int, expected: Expected)
-  | canceled
-  // The caller's path came to lead to another folder during the call.
-  | folder_replaced
-  // A map was renamed, removed, replaced or rewritten during the call.
-  | maps_changed
-
-Problem is Shown {
-  fn text(self) -> Text {
-    match self {
-      :unreadable_folder(reason) => "can't list the folder of maps: {reason}"
-      :unreadable_map(file, reason) => "can't read {file}: {reason}"
-      :bad_map(file, line, expected) => "{file}, line {line}: expected {expected.description}"
-      :canceled => "the analysis was canceled"
-      :folder_replaced => "the folder of maps changed during the analysis: it was replaced"
-      :maps_changed => "the folder's maps changed during the analysis"
-    }
-  }
 }
 
 // What's kept of a map once it has been traced: a result for each link.
@@ -734,12 +664,7 @@ fn trace_map<L, T: Owned>(
   claim result.summary.file == file and is_traced_on(result, map, links, trace_link)
 
   TracedMap {
-    summary: MapSummary {
-      file,
-      time: map.time,
-      grid: map.grid,
-      missing_cells: map.missing_cells(),
-    },
+    summary: map_summary.summarize(file, map),
     results: links.map(link => trace_link(link, map)),
   }
 }
@@ -755,19 +680,4 @@ fn in_time_order<T: Owned>(take traced: List<TracedMap<T>>) -> List<TracedMap<T>
 
   traced.sort_by(map => map.summary.time)
   traced
-}
-
-fn repeated_times(maps: [MapSummary]) -> List<RepeatedTime> {
-  // Being in time order makes neighbors of the maps that have the same time.
-  proved require every i in 1..maps.size { maps[i - 1].time <= maps[i].time }
-  claim are_repeats_of(result, maps)
-  claim if maps.all_distinct(map => map.file) { names_shared_once(result, maps) } by {
-    repeats_name_once(result, maps)
-  }
-
-  proof runs_gather_times(maps)
-  maps
-    .chunks_by(map => map.time)
-    .filter(run => run.size > 1)
-    .map(run => RepeatedTime { time: run[0].time, files: run.map(map => map.file) })
 }

@@ -1,6 +1,6 @@
 // Lemmas for the claims about repeated times.
 
-part of rainfade
+part of map_summary
 
 spec fn runs_of(maps: [MapSummary]) -> List<List<MapSummary>> { maps.chunks_by(map => map.time) }
 
