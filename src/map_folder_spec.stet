@@ -1,0 +1,120 @@
+// The terms of the claims about reading a folder.
+
+part of map_folder
+
+// Which files are read.
+
+pub spec fn is_grant_for(grant: grants.Readable, folder: Str) -> Bool {
+  identical(grant, grants.readable(system.any_path(folder)))
+}
+
+pub spec fn names_a_map(name: Str) -> Bool {
+  name.lower_ascii().ends_with(".rain") and not name.starts_with(".")
+}
+
+pub spec fn was_read(file: Str, contents: [u8]) -> Bool {
+  any grants.Readable.read(_, name) returned bytes { name == file and bytes == contents }
+}
+
+// Whether `maps` has each map of one listing exactly once, and no others, and lacks none that any
+// other listing had.
+pub spec fn has_every_listed_map(maps: [MapSummary]) -> Bool {
+  has_every_listed_name(maps.map(map => map.file))
+    and any grants.Readable.list_names(_, place) returned names {
+      place == "." and is_permutation(maps.map(map => map.file), names.filter(names_a_map))
+    }
+}
+
+spec fn has_every_listed_name(files: [Text]) -> Bool {
+  every grants.Readable.list_names(_, _) returned names {
+    every name in names {
+      if names_a_map(name) { files.has(name) }
+    }
+  }
+}
+
+spec fn is_a_listing(files: [Text]) -> Bool {
+  any grants.Readable.list_names(_, place) returned names {
+    place == "." and files == names.filter(names_a_map)
+  }
+}
+
+// What a call has seen of changes.
+
+pub spec fn had_cause_to_fail() -> Bool {
+  must_stop returned true
+    or grants.Readable.stat failed _
+    or grants.Readable.stat returned none
+    or was_replaced()
+    or was_changed()
+    or grants.Readable.list_names failed _
+    or stamp_of returned :unreadable(_)
+    or grants.Readable.read failed _
+    or rain_map.parse failed _
+}
+
+// Whether the grant has been seen to lead to two different folders.
+pub spec fn was_replaced() -> Bool {
+  any grants.Readable.stat(_, _) returned first {
+    any grants.Readable.stat(_, _) returned second {
+      first is some(a) and second is some(b) and (a.device, a.inode) != (b.device, b.inode)
+    }
+  }
+}
+
+spec fn Folder.is_only_one_seen(self) -> Bool {
+  every grants.Readable.stat(_, _) returned found {
+    found is some(stat) and (stat.device, stat.inode) == (@granted.device, @granted.inode)
+  }
+}
+
+// Whether a map has been seen to go, or to have two different stamps or checksums. A map that's
+// new, and a file that isn't a map, have no part in this.
+pub spec fn was_changed() -> Bool { was_name_lost() or was_restamped() or was_rewritten() }
+
+spec fn was_name_lost() -> Bool {
+  not after grants.Readable.list_names(_, _) returned earlier {
+    every grants.Readable.list_names(_, _) returned later {
+      every name in earlier {
+        if names_a_map(name) { later.has(name) }
+      }
+    }
+  }
+}
+
+spec fn was_restamped() -> Bool {
+  any stamp_of(_, file) returned first {
+    any stamp_of(_, other) returned second { file == other and first != second }
+  }
+}
+
+spec fn was_rewritten() -> Bool {
+  any grants.Readable.read(_, file) returned first {
+    any grants.Readable.read(_, other) returned second {
+      file == other and xxh.xxh64(first) != xxh.xxh64(second)
+    }
+  }
+}
+
+spec fn were_read_again(files: [Text]) -> Bool {
+  after rain_map.parse(_) returned _ {
+    every file in files {
+      any grants.Readable.read(_, name) returned _ { name == file }
+    }
+  }
+}
+
+// Whether the checksums are those of the reads so far, and every read had its file's.
+spec fn are_all_checksums(checksums: Map<Text, u64>) -> Bool {
+  (every grants.Readable.read(_, file) returned bytes { checksums.get(file) == xxh.xxh64(bytes) })
+    and every file, _ in checksums {
+      any grants.Readable.read(_, name) returned _ { name == file }
+    }
+}
+
+spec fn are_all_stamps(stamps: Map<Text, Stamp>) -> Bool {
+  (every stamp_of(_, file) returned stamp { stamps.get(file) == stamp })
+    and every file, _ in stamps {
+      any stamp_of(_, name) returned _ { name == file }
+    }
+}
