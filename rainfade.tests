@@ -5,7 +5,10 @@ import system { FakeDisk }
 import tasks
 import time
 
+import ./src/map_summary { RepeatedTime }
 import ./src/samples { link, map_file }
+import ./src/spell { History }
+import ./src/storm { Series }
 
 with Fs, Disk, FileInfo, FileControl = FakeDisk.new()
 
