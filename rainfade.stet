@@ -6,17 +6,18 @@ import io
 
 import ./src/fade { Link }
 import ./src/map_folder {
-  had_cause_to_fail, has_every_listed_map, is_grant_for, names_a_map, was_changed, was_read,
+  had_cause_to_fail, has_every_listed_map, is_map_of, is_grant_for, names_a_map, was_changed,
   was_replaced,
 }
 import ./src/map_summary { are_in_time_order, are_repeats_of, names_shared_once, times_of }
 import ./src/margin { LinkMargin }
-import ./src/outages { Outages, is_finding_of, is_seen_in_files, outages_of, seen_by }
+import ./src/outages { Outages, is_seen_in_files, outages_of, seen_by }
 import ./src/problem { Problem }
-import ./src/rain_map
+import ./src/rain_map { RainMap }
 import ./src/spell { Observation }
 import ./src/storm { Storm, storm_of }
 import ./src/timeline { Hold }
+import ./src/tracing { trace_folder }
 
 // How many cells to list with each attenuation. This isn't a `Size`, since the Rust crate would
 // then word the rejection itself, and quote the largest numbers as negative.
@@ -85,8 +86,7 @@ export fn analyze_storm(folder: Str, links: [Link], top_cells: TopCells) waits -
   claim if fails :maps_changed { was_changed() }
   claim fails == had_cause_to_fail()
 
-  traced =
-    map_folder.read_maps(folder, map => links.map(link => fade.reading(link, map, Int(top_cells))))
+  traced = trace_folder(folder, links, (link, map) => fade.reading(link, map, Int(top_cells)))
   storm_of(traced, links)
 }
 
@@ -141,9 +141,7 @@ export fn analyze_outages(folder: Str, links: [LinkMargin], hold_seconds: Hold) 
 
   claim if succeeds {
     every summary in result.maps {
-      any rain_map.parse(contents) returned map {
-        was_read(summary.file, contents) and summary.describes(map)
-      }
+      any map: RainMap { is_map_of(summary, map) }
     }
   }
 
@@ -165,17 +163,7 @@ export fn analyze_outages(folder: Str, links: [LinkMargin], hold_seconds: Hold) 
     }
   }
 
-  traced = map_folder.read_maps(folder, map => links.map(link => margin.finding(link, map)))
-  prove every each in traced {
-    any rain_map.parse(contents) returned map {
-      was_read(each.summary.file, contents)
-        and each.summary.describes(map)
-        and every i, subject in links {
-          i < each.results.size and is_finding_of(each.results[i], subject, map)
-        }
-    }
-  }
-
+  traced = trace_folder(folder, links, (link, map) => margin.finding(link, map))
   outages = outages_of(traced, links, hold_seconds)
   prove every i, subject in links { is_seen_in_files(seen_by(traced, i), subject, outages.maps) }
   outages

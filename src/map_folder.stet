@@ -11,6 +11,7 @@ import xxh
 import ./map_summary { MapSummary, are_in_time_order }
 import ./problem { Problem }
 import ./rain_map { RainMap }
+import ./timeline { has_room_for_hold }
 
 // What's kept of a map once it has been traced.
 pub data TracedMap<T: Owned> { summary: MapSummary, results: T }
@@ -34,7 +35,7 @@ pub fn read_maps<T: Owned>(path: Str, trace: fn(RainMap) -> T) -> List<TracedMap
   claim if succeeds { are_in_time_order(result.map(map => map.summary)) }
   claim if succeeds { has_every_listed_map(result.map(map => map.summary)) }
   claim if succeeds {
-    every map in result { map.summary.time.ms() < 1 << 48 }
+    every map in result { has_room_for_hold(map.summary.time) }
   }
 
   // No change is seen unless it's looked for. So each map is stamped before it's read and again
@@ -53,10 +54,8 @@ pub fn read_maps<T: Owned>(path: Str, trace: fn(RainMap) -> T) -> List<TracedMap
   claim if succeeds { were_read_again(result.map(map => map.summary.file)) }
   claim if succeeds {
     every each in result {
-      any rain_map.parse(contents) returned map {
-        was_read(each.summary.file, contents)
-          and each.summary.describes(map)
-          and identical(each.results, trace(map))
+      any map: RainMap {
+        is_map_of(each.summary, map) and each.is_trace_of(map, trace)
       }
     }
   }
@@ -68,14 +67,12 @@ pub fn read_maps<T: Owned>(path: Str, trace: fn(RainMap) -> T) -> List<TracedMap
   for i, each in listed {
     invariant traced.map(map => map.summary.file) == listed[..i].map(map => map.file)
     invariant every done in traced {
-      any rain_map.parse(contents) returned map {
-        was_read(done.summary.file, contents)
-          and done.summary.describes(map)
-          and identical(done.results, trace(map))
+      any map: RainMap {
+        is_map_of(done.summary, map) and done.is_trace_of(map, trace)
       }
     }
 
-    invariant every done in traced { done.summary.time.ms() < 1 << 48 }
+    invariant every done in traced { has_room_for_hold(done.summary.time) }
     invariant must_stop.calls.size >= grants.Readable.read.calls.size
     invariant grants.Readable.stat.calls.size > grants.Readable.read.calls.size
     invariant folder.is_only_one_seen() and are_all_checksums(checksums)
@@ -133,12 +130,7 @@ const most_listings = 30
 // mustn't fail a call.
 fn Folder.list_maps(self) -> List<ListedMap> fails Problem {
   claim (fails :canceled) == (must_stop returned true)
-  claim (fails :folder_replaced) == not every grants.Readable.stat(_, _) returned found {
-    if found is some(stat) {
-      (stat.device, stat.inode) == (@granted.device, @granted.inode)
-    }
-  }
-
+  claim (fails :folder_replaced) == was_other_seen(@granted)
   claim if fails :maps_changed { was_name_lost() }
   claim fails
     == (must_stop returned true

@@ -12,7 +12,18 @@ pub spec fn names_a_map(name: Str) -> Bool {
   name.lower_ascii().ends_with(".rain") and not name.starts_with(".")
 }
 
-pub spec fn was_read(file: Str, contents: [u8]) -> Bool {
+// Whether `map` was parsed from the file that the summary names, and the summary describes it.
+pub spec fn is_map_of(summary: MapSummary, map: RainMap) -> Bool {
+  summary.describes(map) and any rain_map.parse(contents) returned parsed {
+    was_read(summary.file, contents) and identical(parsed, map)
+  }
+}
+
+spec fn TracedMap.is_trace_of(self, map: RainMap, trace: fn(RainMap) -> T) -> Bool {
+  identical(@results, trace(map))
+}
+
+spec fn was_read(file: Str, contents: [u8]) -> Bool {
   any grants.Readable.read(_, name) returned bytes { name == file and bytes == contents }
 }
 
@@ -55,17 +66,19 @@ pub spec fn had_cause_to_fail() -> Bool {
 
 // Whether the grant has been seen to lead to two different folders.
 pub spec fn was_replaced() -> Bool {
-  any grants.Readable.stat(_, _) returned first {
-    any grants.Readable.stat(_, _) returned second {
-      first is some(a) and second is some(b) and (a.device, a.inode) != (b.device, b.inode)
-    }
+  any grants.Readable.stat(_, _) returned some(first) { was_other_seen(first) }
+}
+
+// Whether the grant has been seen to lead to any folder but this one.
+spec fn was_other_seen(folder: io.Stat) -> Bool {
+  any grants.Readable.stat(_, _) returned some(other) {
+    (other.device, other.inode) != (folder.device, folder.inode)
   }
 }
 
+// Whether every look has found a folder, and it was this one.
 spec fn Folder.is_only_one_seen(self) -> Bool {
-  every grants.Readable.stat(_, _) returned found {
-    found is some(stat) and (stat.device, stat.inode) == (@granted.device, @granted.inode)
-  }
+  grants.Readable.stat never returned none and not was_other_seen(@granted)
 }
 
 // Whether a map has been seen to go, or to have two different stamps or checksums. A map that's

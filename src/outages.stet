@@ -1,13 +1,13 @@
 // Gathers each map's findings into the gaps, and a history for each link.
 
-import ./map_folder { TracedMap, was_read }
+import ./map_folder { TracedMap, is_map_of }
 import ./map_summary {
   MapSummary, RepeatedTime, are_in_time_order, are_repeats_of, names_shared_once, times_of,
 }
 import ./margin { Finding, LinkMargin }
 import ./rain_map { RainMap }
 import ./spell { History, Observation }
-import ./timeline { Gap, Hold }
+import ./timeline { Gap, Hold, has_room_for_hold }
 
 // The maps and the repeated times are those of a `Storm`. The gaps are in time order, and the
 // histories are in the order that the links were given.
@@ -21,7 +21,7 @@ pub data Outages {
 pub fn outages_of(traced: [TracedMap<List<Finding>>], links: [LinkMargin], hold: Hold) -> Outages {
   proved require are_in_time_order(traced.map(map => map.summary))
   proved require every map in traced {
-    map.summary.time.ms() < 1 << 48 and map.results.size == links.size
+    has_room_for_hold(map.summary.time) and map.results.size == links.size
   }
 
   claim identical(result.maps, traced.map(map => map.summary))
@@ -64,11 +64,8 @@ pub spec fn Outages.accounts_for_period(self, links: [LinkMargin], hold: Hold) -
 // Whether `seen` has each map's time, and the link's state on what that map's own file held.
 pub spec fn is_seen_in_files(seen: [Observation], subject: LinkMargin, maps: [MapSummary]) -> Bool {
   seen.size == maps.size and every j, summary in maps {
-    any rain_map.parse(contents) returned map {
-      was_read(summary.file, contents)
-        and summary.describes(map)
-        and seen[j].time == summary.time
-        and is_finding_of(seen[j].finding, subject, map)
+    seen[j].time == summary.time and any map: RainMap {
+      is_map_of(summary, map) and is_finding_of(seen[j].finding, subject, map)
     }
   }
 }

@@ -3,6 +3,7 @@
 import time
 
 import ./grid { Cell, CellCount, CellSize, Grid, Point }
+import ./timeline
 
 // Millimetres of rain an hour. A number outside this range is likely to be another format's mark
 // for a missing cell, such as -999 or 65535.
@@ -12,7 +13,7 @@ pub type RainRate = F64 where 0.0 <= it <= 3000.0
 pub type RainMap { pub readonly time: Moment, pub readonly grid: Grid, rates: List<RainRate?> }
   where rates.size == i128(grid.columns) * i128(grid.rows)
   // A timestamp's year has four digits, which leaves plenty of room to add a hold.
-  claim @time.ms() < 1 << 48
+  claim timeline.has_room_for_hold(@time)
 
 // What a map should have had, at the line where reading it stopped.
 pub table Expected | description: Str {

@@ -1,7 +1,7 @@
 // Gathers each map's readings into a series for each link.
 
 import ./fade { Link, Reading }
-import ./map_folder { TracedMap, was_read }
+import ./map_folder { TracedMap, is_map_of }
 import ./map_summary { MapSummary, RepeatedTime, are_in_time_order }
 import ./rain_map { RainMap }
 
@@ -40,8 +40,8 @@ pub spec fn Storm.has_every_sample(self, links: [Link]) -> Bool {
 // Whether each map's summary, and each link's sample for it, come from what its own file held.
 pub spec fn Storm.is_true_to_files(self, top_cells: Size) -> Bool {
   every j, summary in @maps {
-    any rain_map.parse(contents) returned map {
-      was_read(summary.file, contents) and summary.describes(map) and every series in @series {
+    any map: RainMap {
+      is_map_of(summary, map) and every series in @series {
         j < series.samples.size
           and is_reading_of(series.samples[j].reading, series.link, map, top_cells)
       }

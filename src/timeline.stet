@@ -21,11 +21,14 @@ pub spec fn is_in_period(now: Moment, times: [Moment], hold: Hold) -> Bool {
   times.size > 0 and times[0] <= now < times[times.size - 1] + hold * 1s
 }
 
-// A Moment's sums are clamped, so this also says that no time is late enough for that to matter.
+// A Moment's sums are clamped some 18,000 years after 1970. This bound is about half as late, so
+// adding a hold to such a time is exact.
+pub spec fn has_room_for_hold(time: Moment) -> Bool { time.ms() < 1 << 48 }
+
 pub spec fn are_orderly(times: [Moment]) -> Bool {
   (every i in 0..times.size {
     every j in 0..i { times[j] <= times[i] }
-  }) and every time in times { time.ms() < 1 << 48 }
+  }) and every time in times { has_room_for_hold(time) }
 }
 
 // Whether the slots follow one another from the first map's time to the last one's plus the hold.
