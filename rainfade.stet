@@ -6,14 +6,13 @@ import io
 
 import ./src/fade { Link }
 import ./src/map_folder {
-  had_cause_to_fail, has_every_listed_map, is_map_of, is_grant_for, names_a_map, was_changed,
-  was_replaced,
+  are_maps_of_folder, had_cause_to_fail, may_list, may_look, may_open, may_read,
+  stayed_in_one_folder, was_canceled, was_changed, was_replaced,
 }
-import ./src/map_summary { are_in_time_order, are_repeats_of, names_shared_once, times_of }
+import ./src/map_summary { lists_repeats, times_of }
 import ./src/margin { LinkMargin }
 import ./src/outages { Outages, is_seen_in_files, outages_of, seen_by }
 import ./src/problem { Problem }
-import ./src/rain_map { RainMap }
 import ./src/spell { Observation }
 import ./src/storm { Storm, storm_of }
 import ./src/timeline { Hold }
@@ -28,7 +27,7 @@ pub type TopCells = u64 where it <= 1 << 56, "must be from 0 to 7205759403792793
 // a gap in the series could hide the worst of the storm.
 export fn analyze_storm(folder: Str, links: [Link], top_cells: TopCells) waits -> Storm
     fails Problem {
-  // Files are only looked at, listed and read, and only through a grant.
+  // Both exports begin with these claims about the folder and its maps, word for word.
   claim never uses files except [
     grants.Readable.stat,
     grants.Readable.list_names,
@@ -37,54 +36,21 @@ export fn analyze_storm(folder: Str, links: [Link], top_cells: TopCells) waits -
     grants.Readable.read,
   ]
 
-  // That grant is for the caller's folder, and only its maps are opened.
-  claim before grants.Readable.stat(grant, place) { is_grant_for(grant, folder) and place == "." }
-  claim before grants.Readable.list_names(grant, _) { is_grant_for(grant, folder) }
-  claim before grants.Readable.open(grant, file) {
-    is_grant_for(grant, folder) and names_a_map(file)
-  }
-
-  claim before grants.Readable.read(grant, file) {
-    is_grant_for(grant, folder) and names_a_map(file)
-  }
-
-  // A grant looks its path up again for each use. So it has to lead to one and the same folder from
-  // before the listing until after the last read.
-  claim before grants.Readable.list_names(_, _) { grants.Readable.stat returned some(_) }
-  claim before grants.Readable.read(_, _) {
-    not was_replaced() and grants.Readable.stat.calls.size > grants.Readable.read.calls.size + 1
-  }
-
-  claim if succeeds {
-    not was_replaced()
-      and after grants.Readable.read(_, _) returned _ { grants.Readable.stat returned some(_) }
-  }
-
-  claim if succeeds {
-    are_in_time_order(result.maps) and result.has_every_sample(links)
-  }
-
-  // No shared time goes unreported. No map is named wrongly or twice either, so long as the folder
-  // lists no name twice, which the prover doesn't know of a disk.
-  claim if succeeds { are_repeats_of(result.repeated_times, result.maps) }
-  claim if succeeds and result.maps.all_distinct(map => map.file) {
-    names_shared_once(result.repeated_times, result.maps)
-  }
-
-  // Every map that any listing had is reported.
-  claim if succeeds { has_every_listed_map(result.maps) }
-  claim if succeeds { result.is_true_to_files(Int(top_cells)) }
-
-  // It looks for a cancel before each map, and fails if it sees one. It never fails without a
-  // cause.
-  claim before grants.Readable.read(_, _) {
-    map_folder.must_stop.calls.size > grants.Readable.read.calls.size
-  }
-
-  claim (fails :canceled) == (map_folder.must_stop returned true)
+  claim before grants.Readable.stat(grant, place) { may_look(grant, folder, place) }
+  claim before grants.Readable.list_names(grant, _) { may_list(grant, folder) }
+  claim before grants.Readable.open(grant, file) { may_open(grant, folder, file) }
+  claim before grants.Readable.read(grant, file) { may_read(grant, folder, file) }
+  claim (fails :canceled) == was_canceled()
   claim (fails :folder_replaced) == was_replaced()
   claim if fails :maps_changed { was_changed() }
   claim fails == had_cause_to_fail()
+  claim if succeeds { stayed_in_one_folder() }
+  claim if succeeds { are_maps_of_folder(result.maps) }
+  claim if succeeds { lists_repeats(result.repeated_times, result.maps) }
+
+  // Each link has a sample for each map, which comes from what that map's file held.
+  claim if succeeds { result.has_every_sample(links) }
+  claim if succeeds { result.is_true_to_files(Int(top_cells)) }
 
   traced = trace_folder(folder, links, (link, map) => fade.reading(link, map, Int(top_cells)))
   storm_of(traced, links)
@@ -95,7 +61,7 @@ export fn analyze_storm(folder: Str, links: [Link], top_cells: TopCells) waits -
 // fails in the same ways.
 export fn analyze_outages(folder: Str, links: [LinkMargin], hold_seconds: Hold) waits -> Outages
     fails Problem {
-  // These are the claims that `analyze_storm` makes about the folder, which are explained there.
+  // Both exports begin with these claims about the folder and its maps, word for word.
   claim never uses files except [
     grants.Readable.stat,
     grants.Readable.list_names,
@@ -104,46 +70,17 @@ export fn analyze_outages(folder: Str, links: [LinkMargin], hold_seconds: Hold) 
     grants.Readable.read,
   ]
 
-  claim before grants.Readable.stat(grant, place) { is_grant_for(grant, folder) and place == "." }
-  claim before grants.Readable.list_names(grant, _) {
-    is_grant_for(grant, folder) and grants.Readable.stat returned some(_)
-  }
-
-  claim before grants.Readable.open(grant, file) {
-    is_grant_for(grant, folder) and names_a_map(file)
-  }
-
-  claim before grants.Readable.read(grant, file) {
-    is_grant_for(grant, folder)
-      and names_a_map(file)
-      and not was_replaced()
-      and grants.Readable.stat.calls.size > grants.Readable.read.calls.size + 1
-      and map_folder.must_stop.calls.size > grants.Readable.read.calls.size
-  }
-
-  claim if succeeds {
-    not was_replaced()
-      and after grants.Readable.read(_, _) returned _ { grants.Readable.stat returned some(_) }
-  }
-
-  claim (fails :canceled) == (map_folder.must_stop returned true)
+  claim before grants.Readable.stat(grant, place) { may_look(grant, folder, place) }
+  claim before grants.Readable.list_names(grant, _) { may_list(grant, folder) }
+  claim before grants.Readable.open(grant, file) { may_open(grant, folder, file) }
+  claim before grants.Readable.read(grant, file) { may_read(grant, folder, file) }
+  claim (fails :canceled) == was_canceled()
   claim (fails :folder_replaced) == was_replaced()
   claim if fails :maps_changed { was_changed() }
   claim fails == had_cause_to_fail()
-  claim if succeeds {
-    are_in_time_order(result.maps) and has_every_listed_map(result.maps)
-  }
-
-  claim if succeeds { are_repeats_of(result.repeated_times, result.maps) }
-  claim if succeeds and result.maps.all_distinct(map => map.file) {
-    names_shared_once(result.repeated_times, result.maps)
-  }
-
-  claim if succeeds {
-    every summary in result.maps {
-      any map: RainMap { is_map_of(summary, map) }
-    }
-  }
+  claim if succeeds { stayed_in_one_folder() }
+  claim if succeeds { are_maps_of_folder(result.maps) }
+  claim if succeeds { lists_repeats(result.repeated_times, result.maps) }
 
   // The gaps, and each link's spells and totals, account for the period.
   claim if succeeds {

@@ -28,12 +28,12 @@ data ListedMap { file: Text, stamp: Stamp }
 // one map is in memory at a time. A file's name says nothing about its time, so it's the results
 // that are sorted.
 pub fn read_maps<T: Owned>(path: Str, trace: fn(RainMap) -> T) -> List<TracedMap<T>> fails Problem {
-  claim (fails :canceled) == (must_stop returned true)
+  claim (fails :canceled) == was_canceled()
   claim (fails :folder_replaced) == was_replaced()
   claim if fails :maps_changed { was_changed() }
   claim fails == had_cause_to_fail()
-  claim if succeeds { are_in_time_order(result.map(map => map.summary)) }
-  claim if succeeds { has_every_listed_map(result.map(map => map.summary)) }
+  claim if succeeds { stayed_in_one_folder() }
+  claim if succeeds { are_maps_of_folder(result.map(map => map.summary)) }
   claim if succeeds {
     every map in result { has_room_for_hold(map.summary.time) }
   }
@@ -129,11 +129,11 @@ const most_listings = 30
 // nothing has changed since the stamps were taken. It can't insist on that, since adding a file
 // mustn't fail a call.
 fn Folder.list_maps(self) -> List<ListedMap> fails Problem {
-  claim (fails :canceled) == (must_stop returned true)
+  claim (fails :canceled) == was_canceled()
   claim (fails :folder_replaced) == was_other_seen(@granted)
   claim if fails :maps_changed { was_name_lost() }
   claim fails
-    == (must_stop returned true
+    == (was_canceled()
       or grants.Readable.stat failed _
       or not @is_only_one_seen()
       or grants.Readable.list_names failed _

@@ -40,9 +40,16 @@ pub spec fn are_in_time_order(maps: [MapSummary]) -> Bool {
 
 pub spec fn times_of(maps: [MapSummary]) -> [Moment] { maps.map(map => map.time) }
 
+// Whether no shared time goes unreported. No map is named wrongly or twice either, so long as the
+// folder lists no name twice, which the prover doesn't know of a disk.
+pub spec fn lists_repeats(repeats: [RepeatedTime], maps: [MapSummary]) -> Bool {
+  are_repeats_of(repeats, maps)
+    and if maps.all_distinct(map => map.file) { names_shared_once(repeats, maps) }
+}
+
 // Whether `repeats` has just the times that several maps have, once each, earliest first, and with
 // the files of all those maps.
-pub spec fn are_repeats_of(repeats: [RepeatedTime], maps: [MapSummary]) -> Bool {
+spec fn are_repeats_of(repeats: [RepeatedTime], maps: [MapSummary]) -> Bool {
   (every i in 0..repeats.size {
     every j in 0..i { repeats[j].time < repeats[i].time }
   })
@@ -61,7 +68,7 @@ spec fn files_at(time: Moment, maps: [MapSummary]) -> [Text] {
 }
 
 // Whether a map is named exactly when another has its time, and no file is named twice.
-pub spec fn names_shared_once(repeats: [RepeatedTime], maps: [MapSummary]) -> Bool {
+spec fn names_shared_once(repeats: [RepeatedTime], maps: [MapSummary]) -> Bool {
   (every i, map in maps {
     (any repeat in repeats { repeat.files.has(map.file) })
       == any j, other in maps { j != i and other.time == map.time }

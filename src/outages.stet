@@ -1,9 +1,7 @@
 // Gathers each map's findings into the gaps, and a history for each link.
 
 import ./map_folder { TracedMap, is_map_of }
-import ./map_summary {
-  MapSummary, RepeatedTime, are_in_time_order, are_repeats_of, names_shared_once, times_of,
-}
+import ./map_summary { MapSummary, RepeatedTime, are_in_time_order, lists_repeats, times_of }
 import ./margin { Finding, LinkMargin }
 import ./rain_map { RainMap }
 import ./spell { History, Observation }
@@ -18,6 +16,7 @@ pub data Outages {
   histories: List<History>,
 }
 
+// `traced` is in time order, and each of its maps has a finding for each link.
 pub fn outages_of(traced: [TracedMap<List<Finding>>], links: [LinkMargin], hold: Hold) -> Outages {
   proved require are_in_time_order(traced.map(map => map.summary))
   proved require every map in traced {
@@ -25,11 +24,7 @@ pub fn outages_of(traced: [TracedMap<List<Finding>>], links: [LinkMargin], hold:
   }
 
   claim identical(result.maps, traced.map(map => map.summary))
-  claim are_repeats_of(result.repeated_times, result.maps)
-  claim if result.maps.all_distinct(map => map.file) {
-    names_shared_once(result.repeated_times, result.maps)
-  }
-
+  claim lists_repeats(result.repeated_times, result.maps)
   claim timeline.are_gaps_of(result.gaps, times_of(result.maps), hold)
   claim result.accounts_for_period(links, hold)
   claim every i in 0..links.size { result.histories[i].follows(seen_by(traced, i), hold) }
@@ -70,6 +65,6 @@ pub spec fn is_seen_in_files(seen: [Observation], subject: LinkMargin, maps: [Ma
   }
 }
 
-pub spec fn is_finding_of(finding: Finding, subject: LinkMargin, map: RainMap) -> Bool {
+spec fn is_finding_of(finding: Finding, subject: LinkMargin, map: RainMap) -> Bool {
   identical(finding, margin.finding(subject, map))
 }

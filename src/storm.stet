@@ -2,7 +2,7 @@
 
 import ./fade { Link, Reading }
 import ./map_folder { TracedMap, is_map_of }
-import ./map_summary { MapSummary, RepeatedTime, are_in_time_order }
+import ./map_summary { MapSummary, RepeatedTime, are_in_time_order, lists_repeats }
 import ./rain_map { RainMap }
 
 pub data Sample { time: Moment, reading: Reading }
@@ -17,6 +17,13 @@ pub data Storm { maps: List<MapSummary>, series: List<Series>, repeated_times: L
 // `traced` is in time order, and each of its maps has a reading for each link.
 pub fn storm_of(traced: [TracedMap<List<Reading>>], links: [Link]) -> Storm {
   proved require are_in_time_order(traced.map(map => map.summary))
+  proved require every map in traced { map.results.size == links.size }
+  claim identical(result.maps, traced.map(map => map.summary))
+  claim lists_repeats(result.repeated_times, result.maps)
+  claim result.has_every_sample(links)
+  claim every i, series in result.series {
+    every j, sample in series.samples { identical(sample.reading, traced[j].results[i]) }
+  }
 
   maps = traced.map(map => map.summary)
   Storm {
