@@ -1,7 +1,13 @@
 // Maps and links for tests.
 
+import system { FakeDisk }
+
 import ./fade { Link, WetLoss }
 import ./grid { Point }
+import ./margin { LinkMargin }
+
+// The helpers that save maps are for tests that have a fake disk.
+with Fs, Disk, FileInfo, FileControl = FakeDisk.new()
 
 // A map file with cells of 1 km, whose origin is at zero unless it's given.
 pub fn map_file(rows: [Str], time: Str = "2027-01-07T12:00:00Z", origin: Str = "0 0") -> Text {
@@ -16,6 +22,15 @@ pub fn map_file(rows: [Str], time: Str = "2027-01-07T12:00:00Z", origin: Str = "
     """
 }
 
+pub fn save_map(file: Str, time: Str, rows: [Str], origin: Str = "0 0") {
+  Fs.write_file("maps/{file}", map_file(rows, "2027-01-07T{time}", origin))
+}
+
+// Saves a map for each time and row, with names that sort against their order.
+pub fn save_maps(maps: [(Str, Str)]) {
+  for i, map in maps { save_map("{9 - i}.rain", "{map.0}:00Z", [map.1]) }
+}
+
 // A link that loses 1 dB a kilometre for each mm/h, so that sums are easy to follow.
 pub fn link(from: (F64, F64), to: (F64, F64), wet_loss_db: WetLoss = 0.0) -> Link {
   Link {
@@ -27,4 +42,11 @@ pub fn link(from: (F64, F64), to: (F64, F64), wet_loss_db: WetLoss = 0.0) -> Lin
     alpha: 1.0,
     wet_loss_db,
   }
+}
+
+// A link that's 2 km long, in the first two cells of the first row.
+pub fn short_link() -> Link { link((0.0, 0.5), (2.0, 0.5)) }
+
+pub fn with_margin(take plain: Link = short_link()) -> LinkMargin {
+  LinkMargin { link: plain, margin_db: 10.0 }
 }
