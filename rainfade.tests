@@ -6,7 +6,7 @@ import time
 
 import ./src/map_summary { RepeatedTime }
 import ./src/outlines { gaps_of, outline, spells_of }
-import ./src/samples { link, save_map, save_maps, short_link, with_margin }
+import ./src/samples { link, map_at, save_map, save_maps, short_link, with_margin }
 import ./src/spell { History }
 import ./src/storm { Series }
 
@@ -17,10 +17,10 @@ type Minute = Int where 0 <= it <= 5
 // Series.
 
 test "maps are in the order of their times, and then of their names" {
-  save_map("a.rain", "12:10:00Z", ["4 0"])
-  save_map("c.rain", "12:05:00Z", ["3 0"])
-  save_map("b.rain", "12:05:00Z", ["2 0"])
-  save_map("d.rain", "13:00:00+01:00", ["1 0"])
+  save_map("a.rain", map_at("12:10:00Z", ["4 0"]))
+  save_map("c.rain", map_at("12:05:00Z", ["3 0"]))
+  save_map("b.rain", map_at("12:05:00Z", ["2 0"]))
+  save_map("d.rain", map_at("13:00:00+01:00", ["1 0"]))
 
   storm = analyze_storm("maps", [short_link()], 3)
   expect storm.maps.map(map => map.file) == ["d.rain", "b.rain", "c.rain", "a.rain"]
@@ -32,7 +32,7 @@ test "every map of a whole day is reported once" {
   // The names sort in another order than the times, as 10 comes before 2.
   for step in 0..288 {
     time = "{(step / 12).zero_pad(2)}:{(step % 12 * 5).zero_pad(2)}:00Z"
-    save_map("{step}.rain", time, ["{step} 0"])
+    save_map("{step}.rain", map_at(time, ["{step} 0"]))
   }
 
   storm = analyze_storm("maps", [short_link()], 3)
@@ -41,8 +41,8 @@ test "every map of a whole day is reported once" {
 }
 
 test "each link is traced on each map's own grid, and flagged only where it's affected" {
-  save_map("1.rain", "12:00:00Z", ["1 2", "10 NA"])
-  save_map("2.rain", "12:05:00Z", ["100 3 4"], origin: "-1 0")
+  save_map("1.rain", map_at("12:00:00Z", ["1 2", "10 NA"]))
+  save_map("2.rain", map_at("12:05:00Z", ["100 3 4"], origin: "-1 0"))
   links = [short_link(), link((0.0, 1.5), (2.0, 1.5))]
 
   storm = analyze_storm("maps", links, 3)
@@ -54,7 +54,7 @@ test "each link is traced on each map's own grid, and flagged only where it's af
 test "each reading stays with its own map and link, whatever the order" (minutes: List<Minute>) {
   Fs.write_file("maps/notes.txt", "")
   for i, minute in minutes {
-    save_map("{i.zero_pad(6)}.rain", "12:0{minute}:00Z", ["{i} 1000"])
+    save_map("{i.zero_pad(6)}.rain", map_at("12:0{minute}:00Z", ["{i} 1000"]))
   }
 
   order = List.filled_by(minutes.size, i => i).sorted_by(i => (minutes[i], i))
@@ -77,12 +77,12 @@ fn repeated(clock: Str, take files: List<Text>) -> RepeatedTime {
 }
 
 test "each repeated time is listed once, earliest first, however it's written" {
-  save_map("a.rain", "12:05:00Z", ["1 0"])
-  save_map("b.rain", "12:00:00Z", ["2 0"])
-  save_map("c.rain", "13:05:00+01:00", ["3 0"])
-  save_map("d.rain", "12:00:00Z", ["4 0"])
-  save_map("e.rain", "12:05:00Z", ["5 0"])
-  save_map("f.rain", "12:10:00Z", ["6 0"])
+  save_map("a.rain", map_at("12:05:00Z", ["1 0"]))
+  save_map("b.rain", map_at("12:00:00Z", ["2 0"]))
+  save_map("c.rain", map_at("13:05:00+01:00", ["3 0"]))
+  save_map("d.rain", map_at("12:00:00Z", ["4 0"]))
+  save_map("e.rain", map_at("12:05:00Z", ["5 0"]))
+  save_map("f.rain", map_at("12:10:00Z", ["6 0"]))
 
   storm = analyze_storm("maps", [short_link()], 3)
   expect storm.maps.map(map => map.file)
@@ -96,8 +96,8 @@ test "each repeated time is listed once, earliest first, however it's written" {
 }
 
 test "a link to another map repeats its time, and both keep their samples" {
-  save_map("1200.rain", "12:00:00Z", ["1 0"])
-  save_map("1205.rain", "12:05:00Z", ["2 0"])
+  save_map("1200.rain", map_at("12:00:00Z", ["1 0"]))
+  save_map("1205.rain", map_at("12:05:00Z", ["2 0"]))
   expect analyze_storm("maps", [short_link()], 3).repeated_times == []
 
   file_details.make_symlink("1205.rain", "maps/latest.rain")
@@ -107,14 +107,14 @@ test "a link to another map repeats its time, and both keep their samples" {
 }
 
 test "times that are only close aren't repeated" {
-  save_map("a.rain", "12:00:00Z", ["1 2"])
-  save_map("b.rain", each("12:00:00.001Z", "12:00:00.000001Z", "12:00:00+01:00"), ["1 2"])
+  save_map("a.rain", map_at("12:00:00Z", ["1 2"]))
+  save_map("b.rain", map_at(each("12:00:00.001Z", "12:00:00.000001Z", "12:00:00+01:00"), ["1 2"]))
   expect analyze_storm("maps", [short_link()], 3).repeated_times == []
 }
 
 test "a time is repeated whatever the grids, and whatever its digits below a microsecond" {
-  save_map("a.rain", "12:00:00Z", ["1 2"])
-  save_map("b.rain", each("12:00:00Z", "12:00:00.0000009Z"), ["1 2"], origin: "100 100")
+  save_map("a.rain", map_at("12:00:00Z", ["1 2"]))
+  save_map("b.rain", map_at(each("12:00:00Z", "12:00:00.0000009Z"), ["1 2"], origin: "100 100"))
   expect analyze_storm("maps", [short_link()], 3).repeated_times
     == [repeated("12:00:00Z", ["a.rain", "b.rain"])]
 }
@@ -129,7 +129,7 @@ test "the repeated times are those that several maps have, in any folder" (
   for i, stamp in stamps {
     (minute, zone) = stamp
     file = "{i.zero_pad(6)}.rain"
-    save_map(file, "{12 + zone}:0{minute}:00+0{zone}:00", ["{zone} 0"])
+    save_map(file, map_at("{12 + zone}:0{minute}:00+0{zone}:00", ["{zone} 0"]))
     files_at[minute].push(file)
   }
 
@@ -141,8 +141,8 @@ test "the repeated times are those that several maps have, in any folder" (
 // Bad maps.
 
 test "a bad map fails the call, and is named" {
-  save_map("good.rain", "12:00:00Z", ["1 2"])
-  save_map("negative.rain", "12:05:00Z", ["1 2", "3 -1"])
+  save_map("good.rain", map_at("12:00:00Z", ["1 2"]))
+  save_map("negative.rain", map_at("12:05:00Z", ["1 2", "3 -1"]))
 
   problem = Problem.bad_map("negative.rain", 7, :rain_rate)
   expect analyze_storm("maps", [short_link()], 3) fails problem
@@ -150,23 +150,23 @@ test "a bad map fails the call, and is named" {
 }
 
 test "a radar's mark for no data isn't measured as rain" {
-  save_map("1200.rain", "12:00:00Z", ["0 2.5 10 0", "0 12 40 65535", "0 0 5 1"])
+  save_map("1200.rain", map_at("12:00:00Z", ["0 2.5 10 0", "0 12 40 65535", "0 0 5 1"]))
   valley = Link { ..link((0.2, 1.5), (3.8, 1.2)), k: 0.4001, alpha: 0.8816 }
   expect analyze_storm("maps", [valley], 3) fails :bad_map("1200.rain", 7, :rain_rate)
 }
 
 test "a rate of 3,000 mm/h is measured" {
-  save_map("a.rain", "12:00:00Z", [each("3000 0.5", "3e3 0.5")])
+  save_map("a.rain", map_at("12:00:00Z", [each("3000 0.5", "3e3 0.5")]))
   expect outline(analyze_storm("maps", [short_link()], 3).series[0]) == ["3000.5 dB"]
 }
 
 test "a higher rate fails the call" {
-  save_map("a.rain", "12:00:00Z", [each("3000.001 0.5", "0 9999", "1e308 0")])
+  save_map("a.rain", map_at("12:00:00Z", [each("3000.001 0.5", "0 9999", "1e308 0")]))
   expect analyze_storm("maps", [short_link()], 3) fails :bad_map("a.rain", 6, :rain_rate)
 }
 
 test "a higher rate fails the call even where no link crosses it" {
-  save_map("a.rain", "12:00:00Z", ["1 2", "3 9999"])
+  save_map("a.rain", map_at("12:00:00Z", ["1 2", "3 9999"]))
   expect analyze_storm("maps", [short_link()], 3) fails :bad_map("a.rain", 7, :rain_rate)
   expect analyze_storm("maps", [], 3) fails :bad_map("a.rain", 7, :rain_rate)
 }
@@ -179,11 +179,11 @@ fn totals(history: History) -> (Duration, Duration, Duration) {
 
 test "a link is down while it loses more than its margin, and peaks at the first of a tie" {
   save_maps([
-    ("12:00", "4 6"),
-    ("12:05", "6 6"),
-    ("12:10", "9 6"),
-    ("12:15", "6 9"),
-    ("12:20", "0 0"),
+    map_at("12:00:00Z", ["4 6"]),
+    map_at("12:05:00Z", ["6 6"]),
+    map_at("12:10:00Z", ["9 6"]),
+    map_at("12:15:00Z", ["6 9"]),
+    map_at("12:20:00Z", ["0 0"]),
   ])
 
   outages = analyze_outages("maps", [with_margin()], 300)
@@ -194,7 +194,11 @@ test "a link is down while it loses more than its margin, and peaks at the first
 }
 
 test "a lost map leaves a gap, unless the hold covers it" {
-  save_maps([("12:00", "6 6"), ("12:02", "7 6"), ("12:20", "8 6")])
+  save_maps([
+    map_at("12:00:00Z", ["6 6"]),
+    map_at("12:02:00Z", ["7 6"]),
+    map_at("12:20:00Z", ["8 6"]),
+  ])
 
   outages = analyze_outages("maps", [with_margin()], 300)
   expect gaps_of(outages) == ["12:07-12:20"]
@@ -212,12 +216,12 @@ test "a lost map leaves a gap, unless the hold covers it" {
 
 test "missing cells leave a link unknown, unless its other cells take it down" {
   save_maps([
-    ("12:00", "10 NA"),
-    ("12:05", "11 NA"),
-    ("12:10", "NA NA"),
-    ("12:15", "6 6"),
-    ("12:20", "NA 50"),
-    ("12:25", "0 NA"),
+    map_at("12:00:00Z", ["10 NA"]),
+    map_at("12:05:00Z", ["11 NA"]),
+    map_at("12:10:00Z", ["NA NA"]),
+    map_at("12:15:00Z", ["6 6"]),
+    map_at("12:20:00Z", ["NA 50"]),
+    map_at("12:25:00Z", ["0 NA"]),
   ])
 
   point = LinkMargin { link: link((0.5, 0.5), (0.5, 0.5)), margin_db: 3.0 }
@@ -235,7 +239,12 @@ test "missing cells leave a link unknown, unless its other cells take it down" {
 }
 
 test "outages and their peaks count the wet antennas" {
-  save_maps([("12:00", "2 4 6"), ("12:05", "0 4 9"), ("12:10", "8 NA 8"), ("12:15", "NA 4 8")])
+  save_maps([
+    map_at("12:00:00Z", ["2 4 6"]),
+    map_at("12:05:00Z", ["0 4 9"]),
+    map_at("12:10:00Z", ["8 NA 8"]),
+    map_at("12:15:00Z", ["NA 4 8"]),
+  ])
 
   links = [1.5, 0.0].map(wet_loss_db => with_margin(link((0.5, 0.5), (2.5, 0.5), wet_loss_db)))
   histories = analyze_outages("maps", links, 300).histories
@@ -250,15 +259,15 @@ test "outages and their peaks count the wet antennas" {
 
 test "maps that share a time have to agree, apart from those that show nothing" {
   save_maps([
-    ("12:00", "6 6"),
-    ("12:00", "7 7"),
-    ("12:05", "6 6"),
-    ("12:05", "1 1"),
-    ("12:10", "1 1"),
-    ("12:10", "1 NA"),
-    ("12:15", "6 6"),
+    map_at("12:00:00Z", ["6 6"]),
+    map_at("12:00:00Z", ["7 7"]),
+    map_at("12:05:00Z", ["6 6"]),
+    map_at("12:05:00Z", ["1 1"]),
+    map_at("12:10:00Z", ["1 1"]),
+    map_at("12:10:00Z", ["1 NA"]),
+    map_at("12:15:00Z", ["6 6"]),
   ])
-  save_map(each("0.rain", "z.rain"), "12:15:00Z", ["0 0"], origin: "100 100")
+  save_map(each("0.rain", "z.rain"), map_at("12:15:00Z", ["0 0"], origin: "100 100"))
 
   outages = analyze_outages("maps", [with_margin()], 300)
   expect spells_of(outages.histories[0]) == [
@@ -274,7 +283,11 @@ test "maps that share a time have to agree, apart from those that show nothing" 
 }
 
 test "overflows and the gap after them make one unknown spell" {
-  save_maps([("12:00", "3000 3000"), ("12:05", "3000 NA"), ("12:15", "0 0")])
+  save_maps([
+    map_at("12:00:00Z", ["3000 3000"]),
+    map_at("12:05:00Z", ["3000 NA"]),
+    map_at("12:15:00Z", ["0 0"]),
+  ])
 
   outages = analyze_outages("maps", [with_margin(Link { ..short_link(), alpha: 100.0 })], 300)
   expect gaps_of(outages) == ["12:10-12:15"]

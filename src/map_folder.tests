@@ -6,24 +6,16 @@ import system { FakeDisk }
 
 import ../rainfade { analyze_outages, analyze_storm }
 import ./outlines { outline, spells_of }
-import ./samples { link, map_file, save_map, save_maps, short_link, with_margin }
+import ./samples { link, map_at, save_map, save_maps, short_link, with_margin }
 
 with Fs, Disk, FileInfo, FileControl = FakeDisk.new()
 
-fn save_three_maps() {
-  for minute in 1..=3 {
-    save_map("{4 - minute}.rain", "12:0{minute}:00Z", ["{minute} 0"])
-  }
+// Three maps a minute apart, on which `short_link` loses this many dB.
+fn three_maps(losses: [Int; 3] = [1, 2, 3]) -> List<Text> {
+  List.filled_by(3, i => map_at("12:0{i + 1}:00Z", ["{losses[i]} 0"]))
 }
 
-// Another storm, whose files have the same names and times as those of `save_three_maps`.
-fn save_other_storm() {
-  for minute in 1..=3 {
-    Fs.write_file("other/{4 - minute}.rain", map_file(["50 0"], "2027-01-07T12:0{minute}:00Z"))
-  }
-}
-
-// A disk that's slow to list a folder.
+// The first fake disk, which is slow.
 
 // Lists a folder at once, and then takes a second to say so.
 type SlowListing {}
@@ -47,14 +39,14 @@ SlowListing is Fs {
   }
 }
 
-// A disk that changes the folder at chosen points of a call.
+// The second fake disk, which changes the folder during a call.
 
-// A change to the files in maps/. A map is given by its minute past 12:00 and its one rain rate.
+// A change to the files in maps/.
 type Change =
-  | rewrite(file: Text, minute: Int, rate: Int)
-  | replace(file: Text, minute: Int, rate: Int)
+  | rewrite(file: Text, map: Text)
+  | replace(file: Text, map: Text)
   // This rewrites a map and then puts its modification time back, as `cp -p` can.
-  | disguise(file: Text, minute: Int, rate: Int)
+  | disguise(file: Text, map: Text)
   // This is a rewrite that has only got as far as emptying the file.
   | empty(file: Text)
   | rename(from: Text, to: Text)
@@ -62,17 +54,13 @@ type Change =
   | remake_folder
   | if_there(file: Text, changes: List<Change>)
 
-fn even_map(minute: Int, rate: Int) -> Text {
-  map_file(["{rate}"], "2027-01-07T12:{minute.zero_pad(2)}:00Z")
-}
-
 fn make(change: Change) {
   match change {
-    :rewrite(file, minute, rate) => expect Fs.write("maps/{file}", even_map(minute, rate)) is :done
-    :replace(file, minute, rate) => io.save("maps/{file}", even_map(minute, rate))
-    :disguise(file, minute, rate) => {
+    :rewrite(file, map) => expect Fs.write("maps/{file}", map) is :done
+    :replace(file, map) => io.save("maps/{file}", map)
+    :disguise(file, map) => {
       old_file = io.stat("maps/{file}") else return
-      make(:rewrite(file, minute, rate))
+      make(:rewrite(file, map))
       file_details.set_times("maps/{file}", old_file.modified, old_file.modified)
     }
     :empty(file) => expect Fs.write("maps/{file}", "") is :done
@@ -90,13 +78,14 @@ fn make(change: Change) {
   }
 }
 
-// Where in a call a change is made. Its listings and its reads are each counted from 0.
-type Point = during_listing | after_listing | before_read | after_read
-type Step { point: Point, count: Int, change: Change }
+type Phase = during_listing | after_listing | before_read | after_read
 
-// Makes each change at its point in a call, and keeps the whole answer from after each one.
+// A change, and when in a call it's made. The call's listings and reads are each counted from 0.
+type TimedChange { phase: Phase, count: Int, change: Change }
+
+// Makes each change at its time in a call, and keeps the whole answer from after each one.
 type Meddler {
-  plan: List<Step>,
+  plan: List<TimedChange>,
   is_outages: Bool,
   listings: Int = 0,
   reads: Int = 0,
@@ -129,10 +118,10 @@ Meddler is Fs {
   }
 }
 
-fn Meddler.meddle(edit self, point: Point, count: Int) {
-  for step in @plan {
-    if step.point != point or step.count != count { continue }
-    make(step.change) catch e { panic("couldn't change the folder: {e}") }
+fn Meddler.meddle(edit self, phase: Phase, count: Int) {
+  for timed in @plan {
+    if timed.phase != phase or timed.count != count { continue }
+    make(timed.change) catch e { panic("couldn't change the folder: {e}") }
     @whole_answers.push(answer(@is_outages) catch e { ["{e}"] })
   }
 }
@@ -149,8 +138,8 @@ fn answer(is_outages: Bool) -> List<Text> {
 
 // Returns the answer of a call that meets these changes, by default after its first map, or none if
 // it fails and says that something changed.
-fn answer_during(changes: [Change], is_outages: Bool, point: Point = :after_read) -> List<Text>? {
-  plan = changes.map(change => Step { point, count: 0, change })
+fn answer_during(changes: [Change], is_outages: Bool, phase: Phase = :after_read) -> List<Text>? {
+  plan = changes.map(change => TimedChange { phase, count: 0, change })
   with Fs = Meddler { plan, is_outages } {
     answer(is_outages) catch problem {
       expect "{problem}".contains("changed")
@@ -162,7 +151,7 @@ fn answer_during(changes: [Change], is_outages: Bool, point: Point = :after_read
 // Which files are read.
 
 test "only maps that are directly in the folder are read" {
-  save_map("A.RAIN", "12:00:00Z", ["1 2"])
+  save_map("A.RAIN", map_at("12:00:00Z", ["1 2"]))
   for other in ["notes.txt", "._a.rain", "a.rain.part", "older/b.rain"] {
     Fs.write_file("maps/{other}", "not a map")
   }
@@ -178,14 +167,14 @@ test "a folder or a map that can't be read fails the call" {
 
 test "a missing folder or a bad map fails the outage analysis too" {
   expect analyze_outages("maps", [with_margin()], 300) fails :unreadable_folder(:missing)
-  save_map("a.rain", "12:00:00Z", ["0 9999"])
+  save_map("a.rain", map_at("12:00:00Z", ["0 9999"]))
   expect analyze_outages("maps", [with_margin()], 300) fails :bad_map("a.rain", 6, :rain_rate)
 }
 
 // Faults and cancels.
 
 test "whatever the disk does, the series is whole or the call fails" {
-  save_three_maps()
+  save_maps(three_maps())
   simulate(() => {
     storm = analyze_storm("maps", [short_link()], 3) catch problem {
       expect problem is :unreadable_folder(_) | :unreadable_map(_, _)
@@ -197,7 +186,7 @@ test "whatever the disk does, the series is whole or the call fails" {
 }
 
 test "whatever the disk does, the spells are whole or the call fails" {
-  save_three_maps()
+  save_maps(three_maps())
   simulate(() => {
     outages = analyze_outages("maps", [with_margin()], 60) catch problem {
       expect problem is :unreadable_folder(_) | :unreadable_map(_, _)
@@ -209,19 +198,19 @@ test "whatever the disk does, the spells are whole or the call fails" {
 }
 
 test "an analysis that's canceled before it begins fails as canceled" {
-  save_three_maps()
+  save_maps(three_maps())
   _ = tasks.within(0s, () => { expect analyze_storm("maps", [], 3) fails :canceled })
 }
 
 test "an analysis that's canceled once the folder is listed fails as canceled" {
-  save_three_maps()
+  save_maps(three_maps())
   with Fs = SlowListing {} {
     _ = tasks.within(1ms, () => { expect analyze_storm("maps", [], 3) fails :canceled })
   }
 }
 
 test "whenever a cancel comes, the series is whole or the call fails as canceled" {
-  save_three_maps()
+  save_maps(three_maps())
   simulate(only: [:slow], () => {
     storm = tasks.limit_waits(
       1ms * Sim.below(100),
@@ -243,8 +232,8 @@ fn point_latest_at(folder: Path) {
 }
 
 test "a folder that's replaced once it's listed fails the call" {
-  save_three_maps()
-  save_other_storm()
+  save_maps(three_maps())
+  save_maps(three_maps([50, 50, 50]), folder: "other")
   point_latest_at("maps")
 
   with Fs = SlowListing {} {
@@ -261,8 +250,8 @@ test "a folder that's replaced once it's listed fails the call" {
 }
 
 test "whenever and however the folder is replaced, a series is from one storm" {
-  save_three_maps()
-  save_other_storm()
+  save_maps(three_maps())
+  save_maps(three_maps([50, 50, 50]), folder: "other")
   point_latest_at("maps")
   is_link_moved = each(true, false)
 
@@ -285,8 +274,8 @@ test "whenever and however the folder is replaced, a series is from one storm" {
 }
 
 test "an outage analysis fails if it's canceled, or its folder is replaced" {
-  save_three_maps()
-  save_other_storm()
+  save_maps(three_maps())
+  save_maps(three_maps([50, 50, 50]), folder: "other")
   point_latest_at("maps")
 
   with Fs = SlowListing {} {
@@ -305,8 +294,13 @@ test "an outage analysis fails if it's canceled, or its folder is replaced" {
 
 // Maps that change.
 
-fn forty_maps(rate: Int) -> List<Change> {
-  List.filled_by(40, i => Change.rewrite("12{10 + i}.rain", 10 + i, rate))
+// Writes a map of one cell for each minute from 12:10 to 12:49, in place or else by replacing it.
+fn forty_maps(rate: Int, is_replacing: Bool = false) -> List<Change> {
+  List.filled_by(40, i => {
+    file = "12{10 + i}.rain"
+    map = map_at("12:{10 + i}:00Z", ["{rate}"])
+    if is_replacing { Change.replace(file, map) } else { Change.rewrite(file, map) }
+  })
 }
 
 fn begin_with(changes: [Change]) {
@@ -322,7 +316,7 @@ test "a storm that takes another's place during a call isn't mixed with it" {
   // Like ext4, the fake disk gives a new folder the identity of one that was just removed.
   changes = each(
     [Change.remake_folder] + forty_maps(50),
-    List.filled_by(40, i => Change.replace("12{10 + i}.rain", 10 + i, 50)),
+    forty_maps(50, is_replacing: true),
     forty_maps(50),
   )
   during = answer_during(changes, is_outages)
@@ -331,11 +325,16 @@ test "a storm that takes another's place during a call isn't mixed with it" {
 
 test "a map that's renamed, and has another put in its place, isn't left out" {
   is_outages = each(false, true)
-  begin_with(forty_maps(1) + [Change.rewrite("latest.rain", 50, 50), :rewrite(".next", 51, 1)])
+  begin_with(
+    forty_maps(1) + [
+      Change.rewrite("latest.rain", map_at("12:50:00Z", ["50"])),
+      :rewrite(".next", map_at("12:51:00Z", ["1"])),
+    ]
+  )
   before = answer(is_outages)
 
   changes = [Change.rename("latest.rain", "1250.rain"), :rename(".next", "latest.rain")]
-  during = answer_during(changes, is_outages, each(Point.all))
+  during = answer_during(changes, is_outages, each(Phase.all))
   after = answer(is_outages)
   expect during is none or during == before or during == after
 
@@ -349,7 +348,7 @@ test "a map that's renamed, and has another put in its place, isn't left out" {
 
 test "a map that's renamed while the folder is listed isn't left out" {
   is_outages = each(false, true)
-  begin_with(forty_maps(1) + [Change.rewrite("a.rain", 50, 50)])
+  begin_with(forty_maps(1) + [Change.rewrite("a.rain", map_at("12:50:00Z", ["50"]))])
   whole = answer(is_outages)
 
   during = answer_during([:rename("a.rain", "b.rain")], is_outages, :during_listing)
@@ -369,20 +368,23 @@ test "adding a map, or changing a file that isn't one, doesn't fail a call" {
   before = answer(is_outages)
 
   changes = [
-    Change.rewrite(".1250.rain", 50, 50),
+    Change.rewrite(".1250.rain", map_at("12:50:00Z", ["50"])),
     :rename(".1250.rain", "1250.rain"),
     :remove("notes.txt"),
   ]
-  during = answer_during(changes, is_outages, each(Point.all))
+  during = answer_during(changes, is_outages, each(Phase.all))
   expect during == before or during == answer(is_outages)
 }
 
 test "a call ends, with every map that it began with, though maps and other files keep coming" {
   begin_with(forty_maps(1))
-  plan = List.filled_by(200, count => Step {
-    point: :during_listing,
+  plan = List.filled_by(200, count => TimedChange {
+    phase: :during_listing,
     count: count / 2,
-    change: :replace(if count % 2 == 0 { "new{count}.rain" } else { "notes.txt" }, 50, 2),
+    change: :replace(
+      if count % 2 == 0 { "new{count}.rain" } else { "notes.txt" },
+      map_at("12:50:00Z", ["2"]),
+    ),
   })
 
   with Fs = Meddler { plan, is_outages: false } {
@@ -393,38 +395,44 @@ test "a call ends, with every map that it began with, though maps and other file
 
 // Changes that are drawn at random.
 
-// The folder begins with maps in the first three slots.
-type Slot = Int where 0 <= it <= 4
-type Count = Int where 0 <= it <= 5
-type Way = rewrite | replace | disguise | remove | rename(Slot) | rotate(Slot)
-type Move { point: Point, count: Count, way: Way, slot: Slot }
+// The folder begins with the first three of the files 0.rain to 4.rain.
+type FileNumber = Int where 0 <= it <= 4
+type CallCount = Int where 0 <= it <= 5
 
-// Each move writes a rate of its own, with the same number of digits.
-fn plan_of(moves: [Move]) -> List<Step> {
-  List.filled_by(moves.size, i => {
-    Move { point, count, way, slot } = moves[i]
-    file = "{slot}.rain"
-    changes: List<Change> = match way {
-      :rewrite => [:rewrite(file, slot, 20 + i)]
-      :replace => [:replace(file, slot, 20 + i)]
-      :disguise => [:disguise(file, slot, 20 + i)]
+// A `TimedChange` in small numbers, which a test can draw. To rotate a map is to rename it and put
+// a new one in its place.
+type DrawnChange { phase: Phase, count: CallCount, kind: DrawnKind, number: FileNumber }
+type DrawnKind = rewrite | replace | disguise | remove | rename(FileNumber) | rotate(FileNumber)
+
+// Each change writes a rate of its own, with the same number of digits.
+fn plan_of(drawn: [DrawnChange]) -> List<TimedChange> {
+  List.filled_by(drawn.size, i => {
+    DrawnChange { phase, count, kind, number } = drawn[i]
+    file = "{number}.rain"
+    same_time = map_at("12:0{number}:00Z", ["{20 + i}"])
+    later = map_at("12:{10 + i}:00Z", ["{20 + i}"])
+    changes: List<Change> = match kind {
+      :rewrite => [:rewrite(file, same_time)]
+      :replace => [:replace(file, same_time)]
+      :disguise => [:disguise(file, same_time)]
       :remove => [:remove(file)]
       :rename(to) => [:rename(file, "{to}.rain")]
-      :rotate(to) => [:rename(file, "{to}.rain"), :replace(file, 10 + i, 20 + i)]
+      :rotate(to) => [:rename(file, "{to}.rain"), :replace(file, later)]
     }
 
-    Step { point, count, change: :if_there(file, changes) }
+    TimedChange { phase, count, change: :if_there(file, changes) }
   })
 }
 
 test "however its maps change, a call has the answer of one moment or says that they changed" (
-  moves: List<Move>,
+  drawn: List<DrawnChange>,
   is_outages: Bool,
 ) {
-  begin_with(List.filled_by(3, slot => Change.rewrite("{slot}.rain", slot, 10 + slot)))
+  maps = List.filled_by(3, i => map_at("12:0{i}:00Z", ["{10 + i}"]))
+  begin_with(List.filled_by(3, i => Change.rewrite("{i}.rain", maps[i])))
 
-  // With many moves, nearly every call would fail.
-  plan = plan_of(moves.first_items(4))
+  // With many changes, nearly every call would fail.
+  plan = plan_of(drawn.first_items(4))
   var meddler = Meddler { plan, is_outages, whole_answers: [answer(is_outages)] }
   with Fs = edit meddler {
     during = answer(is_outages) catch problem {

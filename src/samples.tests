@@ -22,13 +22,16 @@ pub fn map_file(rows: [Str], time: Str = "2027-01-07T12:00:00Z", origin: Str = "
     """
 }
 
-pub fn save_map(file: Str, time: Str, rows: [Str], origin: Str = "0 0") {
-  Fs.write_file("maps/{file}", map_file(rows, "2027-01-07T{time}", origin))
+// The same, for a time of day on 2027-01-07, such as "12:05:00Z".
+pub fn map_at(clock: Str, rows: [Str], origin: Str = "0 0") -> Text {
+  map_file(rows, "2027-01-07T{clock}", origin)
 }
 
-// Saves a map for each time and row, with names that sort against their order.
-pub fn save_maps(maps: [(Str, Str)]) {
-  for i, map in maps { save_map("{9 - i}.rain", "{map.0}:00Z", [map.1]) }
+pub fn save_map(file: Str, map: Str) { Fs.write_file("maps/{file}", map) }
+
+// Saves the maps under names that sort against their order.
+pub fn save_maps(maps: [Text], folder: Str = "maps") {
+  for i, map in maps { Fs.write_file("{folder}/{9 - i}.rain", map) }
 }
 
 // A link that loses 1 dB a kilometre for each mm/h, so that sums are easy to follow.
