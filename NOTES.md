@@ -9,7 +9,7 @@
 6. No attenuation is ever worked out from a rate above 3,000 mm/h. A map that has one is malformed, whether or not a link crosses that cell.
 7. A wet loss never lowers an attenuation, and never raises it by more than twice that loss, apart from rounding. With a wet loss of 0, every answer is what the cells alone give.
 8. No file is read outside the folder that the caller granted.
-9. A call reports all the maps that one folder held at one moment, once each and in time order, or else it fails. That holds even if it's canceled, or the folder is replaced, or maps are renamed, removed, replaced or rewritten. A failure that a change causes says that something changed, unless a map or the folder couldn't be read.
+9. Every map that's in the folder all through a call is reported once, in time order, or else the call fails. If the folder is replaced, or maps are renamed, removed, replaced or rewritten, an answer is wholly from before or wholly from after, and a canceled call never returns part of a storm. A failure that a change causes says that something changed, unless a map or the folder couldn't be read.
 10. Adding a map under a new name, or changing a file that isn't a map, never fails a call.
 11. A map is named among the repeated times exactly when another map of the storm has its time, and then only once.
 12. The outage analysis reads a folder by the same rules as the storm analysis, and returns the same map summaries and repeated times.
