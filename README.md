@@ -1,14 +1,16 @@
 # rainfade
 
-Works out how much point-to-point microwave links faded during a storm, from a folder of radar rain maps. For each link and map, it adds up `k * R^alpha` decibels a kilometre over the exact length of path inside each cell, where R is that cell's rain rate. It adds a loss for each wet antenna too. Given each link's fade margin, it also says when the link was down, and for how long. It's a library written in Stet, for a Rust program to call.
+This library works out how much point-to-point microwave links faded during a storm, from a folder of radar rain maps. If you give it each link's fade margin, it also says when the link was down, and for how long. It's written in Stet for a Rust program to call, and it comes with a small caller that prints both kinds of report.
+
+For each link and map, it adds up `k * R^alpha` decibels a kilometre over the exact length of path inside each cell, where R is that cell's rain rate. It then adds a loss for each wet antenna. A link that leaves the map, or crosses a cell with no data, is flagged and not guessed.
 
 ## Try it
-This builds the crate, and runs the small caller in hosts/rust on the storm in examples/.
+You need Stet and Cargo. Run these two commands in this folder. The first builds the library as a Rust crate, and the second reports on the example storm.
 
     stet build --lib rust rainfade.stet -o dist/rust
-    cargo run --manifest-path hosts/rust/Cargo.toml -- examples/storm examples/links.txt
+    cargo run --quiet --manifest-path hosts/rust/Cargo.toml -- examples/storm examples/links.txt
 
-The report first names any maps that are incomplete, and any that have the same time. Under each link, a line has the time since the first map, the attenuation, and the cells that added the most. The report begins:
+The second command prints:
 
     1200.rain is incomplete (missing cells: 1)
     diagonal, 23 GHz
@@ -20,16 +22,45 @@ The report first names any maps that are incomplete, and any that have the same 
         5.0 min  no data for (3,1)
        10.0 min    7.69 dB  (3,1) 4.90  (2,1) 2.79
     to-coast, 18 GHz
+        0.0 min  leaves the grid
+        5.0 min  leaves the grid
+       10.0 min  leaves the grid
+
+The report first names any maps that are incomplete, and any that have the same time. Under each link, there's a line for each map. It has the time since the first map, the attenuation, and the three cells that added the most, each as its column and row and then its decibels.
+
+To report on a storm of your own, give the caller your folder of maps and your links file, in the two formats below.
+
+## The map format
+A map is a text file whose name ends in `.rain` and doesn't start with a dot. **Compressed maps, such as `1205.rain.gz`, are passed over** with no warning, like any other file.
+
+    rain-map 1
+    origin_km 0 0
+    cell_km 1
+    dimensions 4 3
+    time 2027-01-07T12:00:00Z
+    0 2.5 10 0
+    0 12 40 NA
+    0 0 5 1
+
+- The five header lines come in that order. The origin is the grid's corner with the lowest x and y, cells are square and at least a millimetre wide, the dimensions are columns and then rows, and the time is in RFC 3339.
+- Each line after them is a row, starting with row 0, which has the lowest y. It has a rain rate in mm/h for each column, or `NA` for a missing cell.
+- A rain rate is from 0 to 3,000 mm/h, both included. A map with any other number in any cell is malformed, so a radar's own mark for no data, such as -999 or 65535, is refused. No limit can tell a lower mark, such as 255 or 999, from real rain, so such marks have to be written as `NA`.
+- The file ends with a line break, which shows that its last number wasn't cut off.
 
 ## The links file
-Each line is a link, as `NAME X1 Y1 X2 Y2 GHZ K ALPHA`, or else it's blank or a comment that starts with `#`. A name can't have spaces. A line ends with LF, CR LF or a bare CR, though the last needs none, and a byte order mark at the start is ignored. A file with no links is an error.
+Each line is a link, as `NAME X1 Y1 X2 Y2 GHZ K ALPHA`, or else it's blank or a comment that starts with `#`. A link's line may go on with a margin and a wet loss, which are explained below, but not with a comment.
+
+    # name      x1   y1   x2   y2   GHz  k       alpha   margin
+    diagonal    0.5  0.5  2.5  2.5  23   0.1286  1.0214  2
+
+A name can't have spaces. The two ends are in kilometres, on the same plane as the maps' origins, so a link stays where it is when the grid changes between maps. A line ends with LF, CR LF or a bare CR, though the last needs none, and a byte order mark at the start is ignored. A file with no links is an error.
 
 Real values of k and alpha are below 2, so in both reports a line is refused if either is above 3. That catches most lines whose numbers have shifted, because the name has a space or a number is missing. **It can't catch every slip.** If a number is missing and the margin is 3 dB or less, the plain report takes that margin for alpha. A wrong number that's within the limit passes too. The library itself has no such limit.
 
 ## When each link was down
 Put `--outages HOLD` before the two arguments. Each line of the links file then needs a ninth word, the link's fade margin in dB, which the plain report ignores.
 
-    cargo run --manifest-path hosts/rust/Cargo.toml -- --outages 300 examples/storm examples/links.txt
+    cargo run --quiet --manifest-path hosts/rust/Cargo.toml -- --outages 300 examples/storm examples/links.txt
 
 That prints:
 
@@ -53,9 +84,11 @@ That prints:
 ## Wet antennas
 Water on an antenna's cover costs a decibel or two however light the rain, which on a short link can be more than the whole path loses. So each link has a wet loss, in dB for each of its two antennas. To give one, end the link's line with a word such as `wet=1.5`, after the margin if it has one. Without that word, the wet loss is 0.
 
-    diagonal 0.5 0.5 2.5 2.5 23 0.1286 1.0214 2 wet=1.5
+    mkdir -p tmp
+    echo 'diagonal 0.5 0.5 2.5 2.5 23 0.1286 1.0214 2 wet=1.5' > tmp/wet.txt
+    cargo run --quiet --manifest-path hosts/rust/Cargo.toml -- examples/storm tmp/wet.txt
 
-On the example storm, that line gives:
+That prints:
 
     1200.rain is incomplete (missing cells: 1)
     diagonal, 23 GHz
@@ -68,12 +101,12 @@ On the example storm, that line gives:
 - Outages and their peaks go by the whole attenuation. An antenna whose stretch is in a missing cell isn't counted as wet.
 
 ## Call it from Rust
-Add `stet_rainfade = { path = "dist/rust" }` to your dependencies.
+Add `stet_rainfade = { path = "dist/rust" }` to your dependencies, with the path from your own package. This program prints one link's fades, if you run it in this folder.
 
 ```rust
-use stet_rainfade::{analyze_storm, Link, Point, Reading};
+use stet_rainfade::{analyze_storm, stet, Link, Point, Reading};
 
-async fn print_fades() -> Result<(), Box<dyn std::error::Error>> {
+fn main() -> Result<(), Box<dyn std::error::Error>> {
     let link = Link {
         name: "valley".into(),
         from: Point { x: 0.2, y: 1.5 },
@@ -83,7 +116,7 @@ async fn print_fades() -> Result<(), Box<dyn std::error::Error>> {
         alpha: 0.8816,
         wet_loss_db: 1.5,
     };
-    let storm = analyze_storm("examples/storm", &[link], 3).await?;
+    let storm = stet::block_on(analyze_storm("examples/storm", &[link], 3))?;
     for sample in &storm.series[0].samples {
         match &sample.reading {
             Reading::Measured(fade) => println!("{:.2} dB", fade.attenuation_db),
@@ -94,8 +127,8 @@ async fn print_fades() -> Result<(), Box<dyn std::error::Error>> {
 }
 ```
 
-- `analyze_storm(folder, links, top_cells)` returns a summary of each map, in time order, a series for each link, and the repeated times. It runs on any executor, or on `stet::block_on`. It holds its thread while it works on a map, and yields between maps.
-- A reading is `Measured`, with up to `top_cells` cells, or it's a flag: `OffGrid`, `MissingCells` with those cells, or `Overflow` if the sum is too large for a float. A map's summary also counts its missing cells.
+- `analyze_storm(folder, links, top_cells)` returns a summary of each map, in time order, a series for each link, and the repeated times. You can `.await` it on any executor, or pass it to `stet::block_on`. It holds its thread while it works on a map, and yields between maps.
+- A reading is `Measured`, with up to `top_cells` cells, largest first, or it's a flag: `OffGrid`, `MissingCells` with those cells, or `Overflow` if the sum is too large for a float. A map's summary also counts its missing cells.
 - A measured `attenuation_db` includes the wet antennas, and `antennas_db` is how much they added. To leave them out, give the link a `wet_loss_db` of 0.
 - Maps that have the same time are all kept, so each link has several samples for that moment. `repeated_times` lists each such time once, earliest first, with the `files` of all its maps in the storm's order. Times are compared as instants, to the microsecond.
 - To list every cell, pass a large `top_cells`, such as `1 << 56`. It's a `u64`, and anything larger, like `u64::MAX`, is rejected.
@@ -104,26 +137,12 @@ async fn print_fades() -> Result<(), Box<dyn std::error::Error>> {
 - `analyze_outages(folder, links, hold_seconds)` takes each link as a `LinkMargin { link, margin_db }`. It reads the folder, fails and can be canceled as `analyze_storm` does, and returns the same `maps` and `repeated_times`. It also has the `gaps` in order, and `histories`, with one for each link in the order given.
 - A `History` has the link's total time `down`, `up` and `unknown`, and its `spells` in time order. A `Spell` has a `state`, and lasts from its `start` until just before its `end`. Only a down spell can have a `peak`, or be marked `is_partial`. A folder with no maps gives no gaps, no spells and totals of zero.
 - `trace_path(grid, from, to)` returns the cells of one path and its length in each, without reading any file.
-- Places are in kilometres, on the same plane as the maps' origins. They're rounded to about a micrometre for tracing, and have to be within 1,000,000 km of zero. A path that crosses a grid line within 2 micrometres of a corner goes through that corner, so rounding doesn't make it miss. A link's frequency, `k`, `alpha` and margin have to be finite and more than 0, its wet loss finite and 0 or more, and a hold from 1 to 86,400. A call that breaks those rules is rejected.
 
-One map is in memory at a time, along with all the results, so **memory grows with links times maps.** A day of 288 maps of 900 by 900 cells, with 4,000 links, took the example caller 10 seconds and 600 MB. The outages of such a day took about as long, and 100 MB. Three weeks of such maps took `analyze_storm` 13 GB, so split a long period into several calls.
-
-## The map format
-A map is a text file whose name ends in `.rain`. **Compressed maps, such as `1205.rain.gz`, are passed over** with no warning, like any other file.
-
-    rain-map 1
-    origin_km 0 0
-    cell_km 1
-    dimensions 4 3
-    time 2027-01-07T12:00:00Z
-    0 2.5 10 0
-    0 12 40 NA
-    0 0 5 1
-
-- The five header lines come in that order. The origin is the grid's corner with the lowest x and y, cells are square and at least a millimetre wide, the dimensions are columns and then rows, and the time is in RFC 3339.
-- Each line after them is a row, starting with row 0, which has the lowest y. It has a rain rate in mm/h for each column, or `NA` for a missing cell.
-- A rain rate is from 0 to 3,000 mm/h, both included. A map with any other number in any cell is malformed, so a radar's own mark for no data, such as -999 or 65535, is refused. No limit can tell a lower mark, such as 255 or 999, from real rain, so such marks have to be written as `NA`.
-- The file ends with a line break, which shows that its last number wasn't cut off.
+## Limits
+- Places have to be within 1,000,000 km of zero. A link's frequency, `k`, `alpha` and margin have to be finite and more than 0, its wet loss finite and 0 or more, and a hold from 1 to 86,400 seconds. A call that breaks those rules is rejected.
+- Places are rounded to about a micrometre for tracing. A path that crosses a grid line within 2 micrometres of a corner goes through that corner, so rounding doesn't make it miss. Rounding never puts a cell's `entry` or `exit` more than 50 micrometres outside it, and only decides whether a path is on the grid if an end is that close to the border.
+- A plain sum of a path's lengths is within `LENGTH_TOLERANCE_KM`, a millimetre, of its whole length, so long as that length in kilometres times the number of cells is at most 100 million. That allows 100,000 cells on a path of 1,000 km. Far beyond that, use a compensated sum.
+- One map is in memory at a time, along with all the results, so **memory grows with links times maps.** A day of 288 maps of 900 by 900 cells, with 4,000 links, took the example caller 10 seconds and 600 MB. The outages of such a day took about as long, and 100 MB. Three weeks of such maps took `analyze_storm` 13 GB, so split a long period into several calls.
 
 ## Changing a folder that's in use
 One bad map fails the whole storm, even one that's only half written. So to add a map, write it under a name that starts with a dot, such as `.1210.rain`, and then rename it. Adding a map under a new name in that way never fails a call, though the call may not include it. Nor does a change to a file that isn't a map.
@@ -137,57 +156,21 @@ Some changes can't be noticed:
 - **A map that's rewritten before its first read, with the same size and modification time.** The call has the new contents, which is an answer from after the change, but it may lack a copy of the old ones that was saved under a new name.
 
 ## What's proved, and what's tested
-The proofs are about calls that return, and they don't rule out running out of memory.
+Stet's compiler proves these for every input, of any call that returns:
+- **Paths.** A link's cells are the ones that it runs through, in order and once each, and each gets the stretch that's inside it. Their lengths are never negative, and add up to the link's. All that is within the bounds under Limits.
+- **Fades.** An attenuation is the sum described above, from the rates in that map's own file, and the top cells are its largest terms. A link is flagged exactly when it leaves the grid, crosses a missing cell or overflows. No rate above 3,000 mm/h is ever used.
+- **Storms.** Every map that the call finds in the folder is reported once, in time order, and so is every time that maps share. A call with valid arguments fails exactly when it notices a cancel or a change, can't read the folder or a map, or finds a map malformed.
+- **Outages.** The gaps, spells, totals and peaks follow the rules above, and account for every moment of the period.
+- **Files.** The library changes no file, and only opens maps, by a permission to read just your folder. No file makes its parser crash or hang.
 
-**Proved of a path,** on the caller's own grid, with its ends rounded to about a micrometre:
-- It's traced exactly when both of its ends are on the grid.
-- It has at least one cell. Each is on the grid, appears once, and shares an edge or a corner with the one before it.
-- Each cell gets exactly the stretch of path that's inside it, except that a path which crosses a grid line within 2 micrometres of a corner steps diagonally at the nearest one.
-- The stretches cover the path in order, with no gap or overlap. None is empty, so a cell that's only touched at a corner isn't listed.
-- A cell's `entry` and `exit` are the ends of its stretch. Its length is that stretch's, to 15 digits, and is never negative.
-- A plain sum of the lengths is within `LENGTH_TOLERANCE_KM`, a millimetre, of the path's length, if that length in kilometres times the number of cells is at most 100 million. That allows 100,000 cells on a path of 1,000 km. Far beyond it the sum's own rounding can exceed a millimetre, so use a compensated sum there.
-- Rounding never puts an entry or exit more than 50 micrometres outside its cell. It only decides whether a path is on the grid if an end is that close to the border.
+That permission is enforced as the call runs, even against symbolic links. Indexes and integer sums that aren't proved safe are checked as they run too, and a bad one would abort the call. Nothing rules out running out of memory.
 
-**Proved of a link on a map:**
-- It's flagged as off the grid exactly when its path isn't traced. Otherwise it's flagged for missing cells exactly when it has some length in one, and those are the cells that are listed, in order.
-- Otherwise its attenuation is the sum of `k * R^alpha` times the length, over every traced cell that has any, plus what its antennas added. It's flagged as an overflow exactly when that total isn't finite. How accurately `R^alpha` is worked out isn't proved.
-- Its antennas add the wet loss once if the path's first cell has some length and a rate above 0, and once if its last does. A measured reading gives that amount.
-- A wet loss of 0 leaves just the cells' sum, for readings and for outages. A larger one never lowers the attenuation, and never raises it by more than twice that loss, apart from rounding. It changes no flag, though it can turn a measured reading into an overflow.
-- The top cells are the largest terms of the cells' sum, largest first. There are as many as were asked for, or else all that added something.
-- A link on the grid whose ends coincide crosses one cell, with zero length and zero attenuation, whatever its wet loss.
-- A cell's rate is the word at its row and column of the file, and it's missing exactly where that's `NA`. No file makes the parser panic or hang.
-- A map is only accepted if each of its rates is from 0 to 3,000 mm/h, and no attenuation is worked out from any other rate.
+These are only tested:
+- A call notices a cancel or a change, so that its answer is from a single moment, and adding a map doesn't fail it.
+- Every well-formed map is accepted, its header is read and its missing cells are counted rightly, and one that's cut off is refused.
+- Rounding stays small in `R^alpha` and in each cell's share of a path, and never takes a path off a corner, a grid line or the border that it's exactly on.
+- Top cells that tie, and maps with the same time, come in the right order.
+- Bad arguments are rejected, and each error says the right thing.
+- The Rust caller reads the links file and prints the reports as shown here.
 
-**Proved of a storm:**
-- Each map that any listing of the folder had is reported exactly once, in time order, or else the call fails. A map that's added after the last listing isn't seen. That the listings between them miss no renamed map is only tested.
-- Each link has one sample for each map. It has that map's time, and the link's reading on what was read from that map's file.
-- Each time that two or more maps have is listed once, earliest first, with the files of all those maps in the storm's order. No other time is listed, and no map is named twice unless the folder lists its name twice.
-- The call looks for a cancel before each map, and fails as `Canceled` exactly when it sees one. Otherwise it fails exactly when the folder can't be found or listed, or is seen to be replaced, or a map is seen to change, or can't be read or parsed.
-- It only opens maps, and only through a grant, which is a permission to read just the caller's folder.
-- A map is seen to change if a listing lacks it after an earlier one had it, or if two looks at it differ, or if two reads of it have different checksums. A new name is none of those. The call only fails as `MapsChanged` if it has seen such a change.
-- Each map is looked at before it's first read and again before it's parsed, and it's read once more after the last map has been parsed. The folder's device and inode numbers are checked for each read and at the end. That these checks leave the answer of a single moment is only tested.
-
-**Proved of outages:**
-- All that's proved of a storm's folder, maps, repeated times, cancels and failures holds here too.
-- The gaps are exactly the parts of the period that no map stands for. They're in order, none is empty, and no two touch.
-- Each link's spells cover the period exactly, with no hole or overlap. None is empty, and neighbors differ in state. Each total is that of its state's spells, and the three add up to the period.
-- A map shows a link up exactly when the link is on the grid, crosses no missing cell and loses no more than its margin.
-- A map shows a link down exactly when the link is on the grid and its known cells, with the antennas that they wet, add up to a finite figure above its margin. That figure only counts as measured if the link crosses no missing cell.
-- At every microsecond of the period, a link is up exactly when a map that stands then shows it up and none shows it down, and likewise for down. Those maps are what was read from the files.
-- A down spell's peak is the highest attenuation that was measured on the maps whose times are in it, with the earliest time that has it. It has none exactly when none was measured, and it's partial exactly when one of those maps had the link down without a number. No other spell has a peak or is partial.
-
-**Checked by the compiler:** the library only looks at, lists, opens and reads files, and only through a grant.
-
-**Checked at run time:** the grant refuses a file outside the folder, even by way of a symbolic link. That's tested on a real disk too. Indexes and integer sums that aren't proved safe are checked as they run, and a bad one would abort the call.
-
-**Only tested:**
-- That rounding never takes a path away from a corner, a grid line or the border that it's exactly on.
-- That the lengths add up on a path beyond the limit above.
-- The step that turns a stretch's exact fraction of the path into a float. The tests compare each length with a slow model that clips the path to every cell.
-- The order of top cells that tie, and of maps that have the same time.
-- Reading a map's header, counting its missing cells, and which files are accepted or refused, including those that are cut off.
-- That every rate from 0 to 3,000 mm/h is accepted, and that two ways of writing one instant give the same time.
-- That a call which meets changes gives a whole answer or says that something changed, and that adding files fails none. The tests draw changes at any listing or read of a fake disk, and make some from another thread on a real one. A look at a map is its identity, size and modification time, and that's only tested too.
-- That a real cancel is seen, and which file, line and reason a failure names.
-- That a bad argument is rejected, with its true range.
-- The Rust caller, including how it reads the links file and writes times.
+To check all of this, run `stet prove --thorough` and then `stet test --thorough --scripts`.
